@@ -1,0 +1,15 @@
+# Notes
+
+## Open questions about the spec
+- **What is "caught at least a stated number of tampered entries"?** It may mean "found any, if that many were tampered with", or "found that many". An audit states both numbers, so either can be asked: `tampered` is how many entries are supposed to be bad, and `catch_at_least` is how many of those the sample has to hold. The second is 1 unless it's given.
+- **How does the service learn a log's size?** The spec doesn't say. Here the log's keeper reports it, and a run uses the last report. The service never sees the entries, so a keeper who reports too little hides the log's end from the audit.
+- **Should a log that hasn't grown get a new sample?** The spec says that the same seed and log size always give the same sample, so it doesn't. Such a run checks the same positions again, and its confidence doesn't add to the last one's.
+
+## Rules that must always hold
+1. A sample never holds the same position twice, and every position lies within the log.
+2. A sample's size is the smaller of the requested size and the log's size.
+3. The same seed and log size always give the same sample, on any machine and in any later release.
+4. The confidence lies between zero and one, and a larger sample from the same log never reports a lower one.
+5. A run stores one sample, even if the server crashes, and a stored sample never changes.
+6. A log's keeper can't see a seed or a sample, which would tell them where tampering is safe.
+7. A log's size never goes down, and only its keeper reports it.
