@@ -17,6 +17,8 @@ pub type Role = keeper | auditor | staff
 pub Role is Json
 pub Role is Row
 
+const auditor_rank = Int(Role.auditor)
+
 // The first migration adds this account, which is staff.
 const admin_id: Str = "1"
 
@@ -69,4 +71,9 @@ pub Logs is row_ids.Table {
 
 pub fn own_logs(keeper: SignedIn<Text>) -> sql.Writable<Logs, sql.Everyone> {
   Logs.rows().restrict_to("keeper_id = {account_id(keeper)}")
+}
+
+// Auditors see every log, and a keeper only their own.
+pub fn visible_logs(caller: SignedIn<Text>) -> sql.Rows<Logs> {
+  if caller.role >= auditor_rank { Logs.rows().read_only() } else { own_logs(caller).read_only() }
 }

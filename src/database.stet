@@ -1,5 +1,6 @@
 // The tables. `stet test` checks every statement in the program against them.
 import server/db
+import server/db_rules
 import server/idempotency_sql
 import server/jobs_sql
 
@@ -38,5 +39,6 @@ pub Migrations is db.Schema {
           unique (keeper_id, name))
         """,
     ),
+    db_rules.on_update("log_never_shrinks", "log", "new.size >= old.size"),
   ]
 }

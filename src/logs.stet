@@ -2,14 +2,21 @@
 import error
 import json { Json }
 import sql { Row }
-import server/db { Tx }
+import server/db { Page, Tx }
 import server/http { Created, SignedIn }
+import server/owned
+import server/row
 import server/row_ids { Id }
 import server/verbs { Verbs }
 import ./access { Logs }
 import ./sizes { LogSize }
 
-pub fn add_routes(edit router: http.Router<Text>) { router.change("POST /logs", add_log) }
+pub fn add_routes(edit router: http.Router<Text>) {
+  router.change("POST /logs", add_log)
+  router.read("GET /logs", list_logs)
+  router.read("GET /logs/:id", show_log)
+  router.change("PUT /logs/:id/size", report_size)
+}
 
 pub data KeptLog is Json, Row {
   id: Id<Logs>,
@@ -29,4 +36,26 @@ fn add_log(keeper: SignedIn<Text>, edit tx: Tx, new: NewLog) -> Created<KeptLog>
     on conflict (keeper_id, name) do nothing returning *
     """)
   Created(added else fail error.conflict("You have a log with that name.", code: "name_taken"))
+}
+
+fn list_logs(caller: SignedIn<Text>, paging: owned.Wanted<100>) -> Page<KeptLog> {
+  db.page<KeptLog>(access.visible_logs(caller), "id", paging.page())
+}
+
+fn show_log(caller: SignedIn<Text>, id: Int) -> KeptLog {
+  error.found(db.find<KeptLog>(access.visible_logs(caller), id))
+}
+
+data Report is Json { size: LogSize }
+
+fn report_size(keeper: SignedIn<Text>, edit tx: Tx, id: Int, report: Report) -> KeptLog {
+  log = error.found(tx.find_for_update<KeptLog>(access.own_logs(keeper), id))
+  if report.size < log.size {
+    fail error.conflict("A log's size can't go down.", code: "log_shrank")
+  }
+
+  row.required(tx.execute_one<KeptLog>("""
+    update {access.own_logs(keeper)} set size = {report.size}, reported_at = now()
+    where id = {id} returning *
+    """))
 }
