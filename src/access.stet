@@ -1,6 +1,7 @@
 // Who is calling, and which rows they may reach. A statement can only take a table from one of
 // these functions.
 
+import error
 import json { Json }
 import keys
 import sql { Row }
@@ -8,6 +9,7 @@ import server/auth
 import server/http { SignedIn, Staff }
 import server/row_ids
 import server/tables
+import server/verbs
 
 // ## Callers
 
@@ -18,6 +20,17 @@ pub Role is Json
 pub Role is Row
 
 const auditor_rank = Int(Role.auditor)
+
+// An auditor, or staff.
+pub check Auditor { pub readonly caller: SignedIn<Text> }
+
+pub Auditor is verbs.Caller<Text> {
+  checks = ["auditor"]
+  role = auditor_rank
+  fn admit(take by: SignedIn<Text>, _given: (), edit _tx: verbs.NoDatabase) -> Auditor {
+    Auditor { caller: by }
+  }
+}
 
 // The first migration adds this account, which is staff.
 const admin_id: Str = "1"
@@ -73,7 +86,37 @@ pub fn own_logs(keeper: SignedIn<Text>) -> sql.Writable<Logs, sql.Everyone> {
   Logs.rows().restrict_to("keeper_id = {account_id(keeper)}")
 }
 
+// Every auditor sees every seed, so none of them may keep a log.
+pub fn logs_to_add_to(caller: SignedIn<Text>) -> sql.Writable<Logs, sql.Everyone> {
+  if caller.role != Int(Role.keeper) { fail error.forbidden() }
+  own_logs(caller)
+}
+
 // Auditors see every log, and a keeper only their own.
 pub fn visible_logs(caller: SignedIn<Text>) -> sql.Rows<Logs> {
   if caller.role >= auditor_rank { Logs.rows().read_only() } else { own_logs(caller).read_only() }
+}
+
+pub type Audits {}
+
+// An audit's plan can't be edited, or its earlier samples couldn't be redrawn from it.
+Audits is tables.Shared {
+  name = "audit"
+  fixed = [
+    "log_id", "auditor_id", "seed", "sample_size", "period_seconds", "tampered", "catch_at_least",
+  ]
+}
+
+pub Audits is row_ids.Table {
+  Key = Int
+  fn column() -> row_ids.Column { Audits.whole().ids_in("id") }
+}
+
+// The auditors are one team, who confirm each other's samples.
+pub fn audits(_: Auditor) -> sql.Rows<Audits> { Audits.rows().read_only() }
+
+// An auditor manages their own audits, and staff manage anyone's.
+pub fn managed_audits(auditor: Auditor) -> sql.Writable<Audits, sql.Everyone> {
+  if auditor.caller.role >= Int(Role.staff) { return Audits.rows() }
+  Audits.rows().restrict_to("auditor_id = {account_id(auditor.caller)}")
 }

@@ -40,5 +40,22 @@ pub Migrations is db.Schema {
         """,
     ),
     db_rules.on_update("log_never_shrinks", "log", "new.size >= old.size"),
+    db.step(
+      "create_audit",
+      """
+        create table audit (
+          id bigserial primary key,
+          log_id bigint not null references log,
+          auditor_id bigint not null references account,
+          seed text not null,
+          sample_size bigint not null,
+          period_seconds bigint not null,
+          tampered bigint not null,
+          catch_at_least bigint not null,
+          runs bigint not null default 0,
+          next_run_at timestamptz);
+        create index audit_by_next_run on audit (next_run_at, id) where next_run_at is not null
+        """,
+    ),
   ]
 }

@@ -31,7 +31,7 @@ data NewLog is Json { name: Name, size: LogSize }
 
 fn add_log(keeper: SignedIn<Text>, edit tx: Tx, new: NewLog) -> Created<KeptLog> {
   added = tx.execute_one<KeptLog>("""
-    insert into {access.own_logs(keeper)} (keeper_id, name, size, reported_at)
+    insert into {access.logs_to_add_to(keeper)} (keeper_id, name, size, reported_at)
     values ({access.account_id(keeper)}, {new.name}, {new.size}, now())
     on conflict (keeper_id, name) do nothing returning *
     """)

@@ -10,12 +10,14 @@ import server/db { Db, Tx }
 import server/http
 import ./access { Role }
 import ./accounts
+import ./audits
 import ./database
 import ./logs
 
 fn add_routes(edit router: http.Router<Text>) {
   accounts.add_routes(edit router)
   logs.add_routes(edit router)
+  audits.add_routes(edit router)
   router.health("/healthz", () => true)
 }
 

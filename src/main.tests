@@ -1,5 +1,5 @@
 // These tests run the real server beside an empty database, on a simulated network and clock.
-import json
+import json { Json }
 import keys { FakeKeys }
 import tasks
 import server/db { Schema }
@@ -36,15 +36,36 @@ fn report_size(keeper: TestClient, size: Int) -> Reply {
   keeper.put("/logs/1/size", json.object().put("size", size).finish())
 }
 
+// An audit's body, with no ranges, so that a test can send a bad one.
+data Plan is Json {
+  log_id: Int = 1,
+  seed: Text = "2027-Q1",
+  sample_size: Int = 5,
+  period_seconds: Int = 600,
+  tampered: Int = 100,
+  catch_at_least: Int? = none,
+}
+
+fn register(auditor: TestClient, plan: Plan = Plan {}) -> Reply {
+  auditor.post("/audits", json.encode(plan))
+}
+
+// Returns the keeper of log 1, and an auditor.
+fn set_up_log(size: Int) -> (TestClient, TestClient) {
+  kim = add_account("kim", :keeper)
+  expect add_log(kim, size).status() == 201
+  (kim, add_account("ann", :auditor))
+}
+
 // ## Accounts
 
 test "only staff hand out tokens, and a new token ends the last one" {
   with_server(() => {
-    ann = add_account("ann", :auditor)
-    expect add_log(ann, 0).status() == 201 and add_log(anonymous(), 0).status() == 401
-    expect ann.post("/accounts/2/token", "").status() == 403
+    kim = add_account("kim", :keeper)
+    expect add_log(kim, 0).status() == 201 and add_log(anonymous(), 0).status() == 401
+    expect kim.post("/accounts/2/token", "").status() == 403
     expect admin().post("/accounts/2/token", "").status() == 201
-    expect add_log(ann, 0, "other").status() == 401
+    expect add_log(kim, 0, "other").status() == 401
   })
 }
 
@@ -84,5 +105,55 @@ test "a log never shrinks, even if its reports race" {
     statuses = tasks.map_index(4, i => report_size(kim, sizes[i]).status())
     expect statuses[1] == 200 and statuses.all(status => status is 200 | 409)
     expect kim.get("/logs/1").int_at("size") == 50
+  })
+}
+
+// ## Audits
+
+test "an audit is refused unless its plan is in range and its log exists" {
+  with_server(() => {
+    (_, ann) = set_up_log(1000)
+    for plan in [
+      Plan { seed: "" },
+      Plan { seed: "a\u{0}b" },
+      Plan { sample_size: 0 },
+      Plan { sample_size: 100_001 },
+      Plan { period_seconds: 59 },
+      Plan { period_seconds: Int.max_value() },
+      Plan { tampered: 0 },
+      Plan { catch_at_least: 0 },
+      Plan { catch_at_least: 6 },
+      Plan { tampered: 2, catch_at_least: 3 },
+    ] {
+      expect register(ann, plan).status() == 400
+    }
+
+    expect register(ann, Plan { log_id: 2 }).status() == 404
+    expect ann.get("/audits").int_at("items.size") == 0
+    expect register(ann).int_at("catch_at_least") == 1
+  })
+}
+
+test "a keeper can't reach an audit, and an auditor can't keep a log" {
+  with_server(() => {
+    (kim, ann) = set_up_log(1000)
+    expect register(ann).status() == 201 and register(kim).status() == 403
+    for path in ["/audits", "/audits/1"] { expect kim.get(path).status() == 403 }
+    expect kim.post("/audits/1/stop", "").status() == 403
+    expect add_log(ann, 5).status() == 403 and add_log(admin(), 5).status() == 403
+  })
+}
+
+test "every auditor sees an audit, but only its own or staff can stop it" {
+  with_server(() => {
+    (_, ann) = set_up_log(1000)
+    bo = add_account("bo", :auditor)
+    _ = (register(ann), register(ann))
+    expect bo.get("/audits/1").text_at("seed") == "2027-Q1"
+    expect bo.post("/audits/1/stop", "").status() == 403
+    expect bo.post("/audits/3/stop", "").status() == 404
+    expect ann.get("/audits/1").json_at("next_run_at") != "null"
+    expect ann.post("/audits/1/stop", "").json_at("next_run_at") == "null"
+    expect admin().post("/audits/2/stop", "").json_at("next_run_at") == "null"
   })
 }

@@ -9,9 +9,13 @@ pub type LogSize = Int where 0 <= it <= max_log_size
 pub const max_sample_size = 100_000
 
 pub type SampleSize = Int where 0 <= it <= max_sample_size
+pub type RequestedSize = SampleSize where it >= 1
 
 // The confidence takes a step for each position and each entry that has to be caught.
 pub const max_catch = 100
 
 pub type Tampered = Int where 1 <= it <= max_log_size
 pub type Catch = Int where 1 <= it <= max_catch
+
+// From a minute to ten years.
+pub type PeriodSeconds = Int where 60 <= it <= 10 * 366 * 24 * 60 * 60
