@@ -7,4 +7,5 @@ limits src/main.stet
 
   // One file says which rows a statement can reach. Plain SQL can reach any (stet doc POSTGRES).
   only src/access may use server/tables
+  only src/runs may use src/access.logs_for_job, src/access.running_audits_for_job, src/access.samples_for_job
   nobody may use db.unchecked

@@ -120,3 +120,19 @@ pub fn managed_audits(auditor: Auditor) -> sql.Writable<Audits, sql.Everyone> {
   if auditor.caller.role >= Int(Role.staff) { return Audits.rows() }
   Audits.rows().restrict_to("auditor_id = {account_id(auditor.caller)}")
 }
+
+pub type Samples {}
+Samples is tables.Shared { name = "sample" }
+
+pub fn samples(_: Auditor) -> sql.Rows<Samples> { Samples.rows().read_only() }
+
+// ## Tables for the job
+// These have no caller, so package.stet lets only runs.stet use them.
+
+pub fn logs_for_job() -> sql.Rows<Logs> { Logs.rows().read_only() }
+
+pub fn running_audits_for_job() -> sql.Writable<Audits, sql.Everyone> {
+  Audits.rows().where("next_run_at is not null")
+}
+
+pub fn samples_for_job() -> sql.Writable<Samples, sql.Everyone> { Samples.rows() }

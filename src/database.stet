@@ -57,5 +57,24 @@ pub Migrations is db.Schema {
         create index audit_by_next_run on audit (next_run_at, id) where next_run_at is not null
         """,
     ),
+    db.step(
+      "create_sample",
+      """
+        create table sample (
+          audit_id bigint not null references audit,
+          run bigint not null,
+          due_at timestamptz not null,
+          drawn_at timestamptz not null,
+          log_size bigint not null,
+          log_reported_at timestamptz not null,
+          confidence numeric(10, 9) not null check (confidence between 0 and 1),
+          positions bigint[] not null check (0 <= all (positions) and log_size > all (positions)),
+          size bigint not null generated always as (cardinality(positions)) stored,
+          primary key (audit_id, run),
+          unique (audit_id, due_at))
+        """,
+    ),
+    db_rules.on_update("sample_is_final", "sample", "false"),
+    db_rules.on_delete("sample_is_kept", "sample", "false"),
   ]
 }

@@ -13,11 +13,15 @@ import ./accounts
 import ./audits
 import ./database
 import ./logs
+import ./runs
+import ./samples
 
 fn add_routes(edit router: http.Router<Text>) {
   accounts.add_routes(edit router)
   logs.add_routes(edit router)
   audits.add_routes(edit router)
+  samples.add_routes(edit router)
+  router.background(runs.run)
   router.health("/healthz", () => true)
 }
 

@@ -2,8 +2,9 @@
 import json { Json }
 import keys { FakeKeys }
 import tasks
+import time
 import server/db { Schema }
-import server/scenarios { Reply, TestClient, anonymous, as_user }
+import server/scenarios { Reply, TestClient, anonymous, as_user, becomes_true, kill, start, wait }
 import server/test_db
 
 with scenarios
@@ -55,6 +56,10 @@ fn set_up_log(size: Int) -> (TestClient, TestClient) {
   kim = add_account("kim", :keeper)
   expect add_log(kim, size).status() == 201
   (kim, add_account("ann", :auditor))
+}
+
+fn wait_for_runs(auditor: TestClient, runs: Int, within: Duration = 5s) {
+  expect becomes_true(within, () => auditor.get("/audits/1").int_at("runs") == runs)
 }
 
 // ## Accounts
@@ -155,5 +160,78 @@ test "every auditor sees an audit, but only its own or staff can stop it" {
     expect ann.get("/audits/1").json_at("next_run_at") != "null"
     expect ann.post("/audits/1/stop", "").json_at("next_run_at") == "null"
     expect admin().post("/audits/2/stop", "").json_at("next_run_at") == "null"
+  })
+}
+
+// ## Runs
+
+test "each run samples the log at its current size" {
+  with_server(() => {
+    (kim, ann) = set_up_log(1000)
+    _ = register(ann)
+    wait_for_runs(ann, 1)
+    first = ann.get("/audits/1/samples/1")
+    expect first.json_at("positions") == "[14,359,417,469,677]"
+    expect first.int_at("size") == 5 and first.json_at("confidence") == "0.410167818"
+
+    _ = report_size(kim, 1001)
+    wait(9m + 50s)
+    expect ann.get("/audits/1/samples/2").status() == 404
+    wait_for_runs(ann, 2, 15s)
+    expect ann.get("/audits/1/samples/2").json_at("positions") == "[37,42,544,653,723]"
+    expect ann.get("/audits/1/samples/1").body == first.body
+
+    listed = ann.get("/audits/1/samples")
+    expect listed.int_at("items.size") == 2 and listed.int_at("items.0.log_size") == 1001
+    expect ann.get("/audits/2/samples").status() == 404
+    for path in ["/audits/1/samples", "/audits/1/samples/1"] {
+      expect kim.get(path).status() == 403
+    }
+  })
+}
+
+test "an empty log has an empty sample, and a short one is checked in full" {
+  with_server(() => {
+    (kim, ann) = set_up_log(0)
+    _ = register(ann, Plan { period_seconds: 60, catch_at_least: 3 })
+    wait_for_runs(ann, 1)
+    empty = ann.get("/audits/1/samples/1")
+    expect empty.json_at("positions") == "[]" and empty.json_at("confidence") == "0.000000000"
+
+    _ = report_size(kim, 3)
+    wait_for_runs(ann, 2, 65s)
+    whole = ann.get("/audits/1/samples/2")
+    expect whole.json_at("positions") == "[0,1,2]" and whole.json_at("confidence") == "1.000000000"
+  })
+}
+
+test "a stopped audit draws no more, and keeps its samples" {
+  with_server(() => {
+    (_, ann) = set_up_log(1000)
+    _ = register(ann, Plan { period_seconds: 60 })
+    wait_for_runs(ann, 1)
+    _ = ann.post("/audits/1/stop", "")
+    wait(3m)
+    expect ann.get("/audits/1/samples").int_at("items.size") == 1
+  })
+}
+
+fn moment_at(reply: Reply, path: Str) -> Moment {
+  time.parse(reply.text_at(path)) else panic("it's a time")
+}
+
+test "after an outage an audit runs once, and goes back to its schedule" {
+  with_server(() => {
+    (_, ann) = set_up_log(1000)
+    began = moment_at(register(ann), "next_run_at")
+    wait_for_runs(ann, 1)
+    kill()
+    wait(65m)
+    start([])
+    wait(1m)
+    audit = ann.get("/audits/1")
+    expect audit.int_at("runs") == 2 and moment_at(audit, "next_run_at") == began + 70m
+    late = ann.get("/audits/1/samples/2")
+    expect moment_at(late, "due_at") == began + 10m and moment_at(late, "drawn_at") >= began + 65m
   })
 }

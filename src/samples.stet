@@ -1,0 +1,55 @@
+// The samples that audits have drawn.
+import error
+import format
+import json { Json }
+import sql { Row }
+import server/db { Page, Tx }
+import server/http
+import server/owned
+import server/verbs { Verbs }
+import ./access { Auditor }
+import ./audits { Audit }
+import ./detection { Confidence }
+import ./sizes { LogSize, SampleSize }
+
+pub fn add_routes(edit router: http.Router<Text>) {
+  router.query("GET /audits/:id/samples", list_samples)
+  router.read("GET /audits/:id/samples/:run", show_sample)
+}
+
+data Summary is Json, Row {
+  audit_id: Int,
+  run: Int,
+  due_at: Moment,
+  drawn_at: Moment,
+  log_size: LogSize,
+  log_reported_at: Moment,
+  size: SampleSize,
+  confidence: Confidence,
+}
+
+data Sample is Row { summary: Summary, positions: List<Int> }
+data ShownSample is Json { summary: format.Flat<Summary>, positions: List<Int> }
+
+fn list_samples(
+  auditor: Auditor,
+  edit tx: Tx,
+  id: Int,
+  paging: owned.Wanted<100>,
+) -> Page<Summary> {
+  _ = error.found(tx.find<Audit>(access.audits(auditor), id))
+  tx.page<Summary>(access.samples(auditor).where("audit_id = {id}"), "run desc", paging.page())
+}
+
+fn find_sample(auditor: Auditor, audit_id: Int, run: Int) -> Sample {
+  error.found(
+    db.one<Sample>(
+      "select * from {access.samples(auditor)} where audit_id = {audit_id} and run = {run}"
+    )
+  )
+}
+
+fn show_sample(auditor: Auditor, id: Int, run: Int) -> ShownSample {
+  sample = find_sample(auditor, id, run)
+  ShownSample { summary: format.Flat(sample.summary), positions: sample.positions }
+}
