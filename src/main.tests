@@ -1,6 +1,7 @@
 // These tests run the real server beside an empty database, on a simulated network and clock.
 import json { Json }
 import keys { FakeKeys }
+import sql
 import tasks
 import time
 import server/db { Schema }
@@ -233,5 +234,80 @@ test "after an outage an audit runs once, and goes back to its schedule" {
     expect audit.int_at("runs") == 2 and moment_at(audit, "next_run_at") == began + 70m
     late = ann.get("/audits/1/samples/2")
     expect moment_at(late, "due_at") == began + 10m and moment_at(late, "drawn_at") >= began + 65m
+  })
+}
+
+// ## Failures
+
+fn stored_runs() -> List<List<Text?>> {
+  test_db.rows("select audit_id, run, positions from sample order by audit_id, run")
+}
+
+// This runs many times, with a different crash or lost message inside `simulate` each time.
+test "whatever fails, an audit is registered once and its run stores one sample" {
+  set_time_limit(5m)
+  with_server(() => {
+    (_, auditor) = set_up_log(1000)
+    ann = auditor.with_header("idempotency-key", "k")
+    simulate(() => {
+      _ = register(ann, Plan { period_seconds: 86_400 })
+      wait(1s)
+    })
+
+    id = register(ann, Plan { period_seconds: 86_400 }).int_at("id")
+    expect becomes_true(5m, () => ann.get("/audits/{id}").int_at("runs") == 1)
+    wait(30s)  // Any try that was cut short has lost its lease by now.
+    expect stored_runs() == [["{id}", "1", "\{14,359,417,469,677\}"]]
+  })
+}
+
+test "audits that run while their log grows each sample one size of it" {
+  with_server(() => {
+    (kim, ann) = set_up_log(1000)
+    statuses = tasks.map_index(7, i => {
+      if i < 6 { return register(ann).status() }
+      wait(400ms)
+      report_size(kim, 1001).status()
+    })
+
+    expect statuses == [201, 201, 201, 201, 201, 201, 200]
+    wait(30s)
+    expect stored_runs().size == 6
+    for row in test_db.rows("select log_size, positions from sample") {
+      expect row == ["1000", "\{14,359,417,469,677\}"] or row == ["1001", "\{37,42,544,653,723\}"]
+    }
+  })
+}
+
+test "a stop that races a run is never undone by it" {
+  set_time_limit(2m)
+  delay = 20ms * each(0..10)
+  with_server(() => {
+    (_, ann) = set_up_log(1000)
+    _ = register(ann, Plan { period_seconds: 60 })
+    wait(200ms + delay)
+    runs = ann.post("/audits/1/stop", "").int_at("runs")
+    wait(70s)
+    expect stored_runs().size == runs and ann.get("/audits/1").json_at("next_run_at") == "null"
+  })
+}
+
+fn is_refused(statement: sql.Statement) -> Bool {
+  with db.Pool = db.new_pool(), db.Db = test_db.of_scene() {
+    db.transaction(tx => { _ = tx.execute(statement) }) catch _ { return true }
+  }
+
+  false
+}
+
+test "the database itself keeps samples as they are, and logs from shrinking" {
+  with_server(() => {
+    (_, ann) = set_up_log(1000)
+    _ = register(ann)
+    wait_for_runs(ann, 1)
+    expect is_refused("update sample set positions = array[1, 2, 3, 4, 5]")
+    expect is_refused("delete from sample")
+    expect is_refused("update log set size = 999")
+    expect not is_refused("update log set size = 1001")
   })
 }
