@@ -13,6 +13,7 @@ import ./accounts
 import ./audits
 import ./database
 import ./logs
+import ./planning
 import ./runs
 import ./samples
 
@@ -21,6 +22,7 @@ fn add_routes(edit router: http.Router<Text>) {
   logs.add_routes(edit router)
   audits.add_routes(edit router)
   samples.add_routes(edit router)
+  planning.add_routes(edit router)
   router.background(runs.run)
   router.health("/healthz", () => true)
 }

@@ -7,6 +7,7 @@ import time
 import server/db { Schema }
 import server/scenarios { Reply, TestClient, anonymous, as_user, becomes_true, kill, start, wait }
 import server/test_db
+import ./sampling
 
 with scenarios
 
@@ -234,6 +235,59 @@ test "after an outage an audit runs once, and goes back to its schedule" {
     expect audit.int_at("runs") == 2 and moment_at(audit, "next_run_at") == began + 70m
     late = ann.get("/audits/1/samples/2")
     expect moment_at(late, "due_at") == began + 10m and moment_at(late, "drawn_at") >= began + 65m
+  })
+}
+
+// ## Redrawing
+
+fn confirm(auditor: TestClient, seed: Str, log_size: Int, run: Int = 1) -> Reply {
+  body = json.object().put("seed", seed).put("log_size", log_size).finish()
+  auditor.post("/audits/1/samples/{run}/confirm", body)
+}
+
+test "another auditor confirms a sample with its seed and log size, after the log has grown" {
+  with_server(() => {
+    (kim, ann) = set_up_log(1000)
+    _ = register(ann)
+    wait_for_runs(ann, 1)
+    _ = report_size(kim, 1001)
+
+    bo = add_account("bo", :auditor)
+    expect confirm(bo, "2027-Q1", 1000).json_at("confirmed") == "true"
+    expect confirm(bo, "2027-Q2", 1000).json_at("confirmed") == "false"
+    expect confirm(bo, "2027-Q1", 1001).json_at("confirmed") == "false"
+    expect confirm(bo, "2027-Q1", 1000, run: 2).status() == 404
+    expect confirm(kim, "2027-Q1", 1000).status() == 403
+  })
+}
+
+test "a stored sample that isn't what its seed gives is not confirmed" {
+  with_server(() => {
+    (_, ann) = set_up_log(1000)
+    _ = register(ann)
+    wait_for_runs(ann, 1)
+
+    // This is the seed's sample of four, where the audit asks for five.
+    expect not is_refused("""
+      insert into sample (audit_id, run, due_at, drawn_at, log_size, log_reported_at, confidence, positions)
+      values (1, 9, now(), now(), 1000, now(), 0.5, {sampling.draw("2027-Q1", 1000, 4)}::bigint[])
+      """)
+    expect confirm(ann, "2027-Q1", 1000, run: 9).json_at("confirmed") == "false"
+  })
+}
+
+test "an auditor can redraw a sample or size one without an audit" {
+  with_server(() => {
+    (kim, ann) = set_up_log(0)
+    body = `{"seed":"2027-Q1","log_size":1000,"sample_size":5}`
+    expect ann.post("/redraw", body).json_at("positions") == "[14,359,417,469,677]"
+    expect ann.post("/redraw", body.replace("1000", "-1")).status() == 400
+
+    path = "/confidence?log_size=49&sample_size=6&tampered=6"
+    expect ann.get(path).json_at("confidence") == "0.564035024"
+    expect ann.get("{path}&catch_at_least=3").json_at("confidence") == "0.018637545"
+    expect ann.get("{path}&catch_at_least=101").status() == 400
+    expect kim.post("/redraw", body).status() == 403 and kim.get(path).status() == 403
   })
 }
 

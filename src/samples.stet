@@ -4,17 +4,19 @@ import format
 import json { Json }
 import sql { Row }
 import server/db { Page, Tx }
-import server/http
+import server/http { Request }
 import server/owned
 import server/verbs { Verbs }
 import ./access { Auditor }
 import ./audits { Audit }
 import ./detection { Confidence }
+import ./sampling { Seed }
 import ./sizes { LogSize, SampleSize }
 
 pub fn add_routes(edit router: http.Router<Text>) {
   router.query("GET /audits/:id/samples", list_samples)
   router.read("GET /audits/:id/samples/:run", show_sample)
+  router.read("POST /audits/:id/samples/:run/confirm", confirm)
 }
 
 data Summary is Json, Row {
@@ -52,4 +54,16 @@ fn find_sample(auditor: Auditor, audit_id: Int, run: Int) -> Sample {
 fn show_sample(auditor: Auditor, id: Int, run: Int) -> ShownSample {
   sample = find_sample(auditor, id, run)
   ShownSample { summary: format.Flat(sample.summary), positions: sample.positions }
+}
+
+data Attempt is Json { seed: Seed, log_size: LogSize }
+data Verdict is Json { confirmed: Bool }
+
+// Redraws from the caller's own seed and log size, and compares that with what's stored. The size
+// to draw comes from the audit, so that a stored sample that has lost positions isn't confirmed.
+fn confirm(auditor: Auditor, request: Request, id: Int, run: Int, given: Attempt) -> Verdict {
+  audit = error.found(db.find<Audit>(access.audits(auditor), id))
+  sample = find_sample(auditor, id, run)
+  redrawn = request.compute(() => sampling.draw(given.seed, given.log_size, audit.sample_size))
+  Verdict { confirmed: given.log_size == sample.summary.log_size and redrawn == sample.positions }
 }
