@@ -238,6 +238,35 @@ test "after an outage an audit runs once, and goes back to its schedule" {
   })
 }
 
+// ## Checklists
+
+const checklist_heading: Str = "\u{feff}position (from zero),intact,checked by,notes\r\n"
+
+test "a checklist has a row for each position" {
+  with_server(() => {
+    (kim, ann) = set_up_log(1000)
+    _ = register(ann)
+    wait_for_runs(ann, 1)
+
+    sheet = add_account("bo", :auditor).get("/audits/1/samples/1/checklist.csv")
+    expect sheet.body == "{checklist_heading}14,,,\r\n359,,,\r\n417,,,\r\n469,,,\r\n677,,,\r\n"
+    expect sheet.header("content-type") == "text/csv; charset=utf-8"
+    expect sheet.header("content-disposition").contains("audit-1-run-1.csv")
+    expect ann.get("/audits/1/samples/2/checklist.csv").status() == 404
+    expect kim.get("/audits/1/samples/1/checklist.csv").status() == 403
+  })
+}
+
+test "a position that a spreadsheet would round is marked as text" {
+  with_server(() => {
+    (_, ann) = set_up_log((1 << 53) - 1)
+    _ = register(ann, Plan { sample_size: 2 })
+    wait_for_runs(ann, 1)
+    rows = ann.get("/audits/1/samples/1/checklist.csv").body.lines()
+    expect rows[1..] == [`"'1144616071228658","","",""`, `"'2600656335297315","","",""`]
+  })
+}
+
 // ## Redrawing
 
 fn confirm(auditor: TestClient, seed: Str, log_size: Int, run: Int = 1) -> Reply {
