@@ -4,6 +4,7 @@ import keys { FakeKeys }
 import sql
 import tasks
 import time
+import server/access_test { Customer }
 import server/db { Schema }
 import server/scenarios { Reply, TestClient, anonymous, as_user, becomes_true, kill, start, wait }
 import server/test_db
@@ -393,4 +394,32 @@ test "the database itself keeps samples as they are, and logs from shrinking" {
     expect is_refused("update log set size = 999")
     expect not is_refused("update log set size = 1001")
   })
+}
+
+// ## Access
+
+// A keeper whose log has been audited. The auditors see everything, so they count as staff here.
+fn set_up_keeper(name: Str) -> Customer {
+  (keeper, auditor) = (add_account(name, :keeper), add_account("{name} auditor", :auditor))
+  log_id = add_log(keeper, 1000, "{name} payments").int_at("id")
+  _ = add_log(keeper, 1000, "{name} refunds")
+  _ = keeper.get("/logs?after={keeper.get("/logs?limit=1").text_at("next")}")
+  _ = keeper.put("/logs/{log_id}/size", `{"size":1000}`)
+  audit_id = register(auditor, Plan { log_id, seed: "the seed for {name}" }).int_at("id")
+  sample = "/audits/{audit_id}/samples/1"
+  expect becomes_true(5s, () => auditor.get(sample).status() == 200)
+  _ = auditor.get("{sample}/checklist.csv")
+  _ = auditor.post("{sample}/confirm", `{"seed":"a guess","log_size":1000}`)
+  Customer {
+    people: [keeper],
+    staff: [auditor, admin()],
+    staff_only: ["/accounts/*", "/audits/*", "/redraw", "/confidence"],
+    never_sees: [([keeper], "select seed from audit")],
+  }
+}
+
+// This finds each route by itself, including any that's added later.
+test "each route keeps keepers from each other's logs, and from the audits" {
+  set_time_limit(5m)
+  access_test.run(with_server, set_up_keeper, read_rows: test_db.rows)
 }
