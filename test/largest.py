@@ -1,0 +1,153 @@
+#!/usr/bin/env python3
+"""Runs the largest audits through two copies of the built server that share a database.
+
+The samples are compared with README.md's recipe, which is written out here a second time.
+"""
+import csv
+import hashlib
+import json
+import math
+import os
+import struct
+import subprocess
+import time
+import urllib.parse
+import urllib.request
+
+ADMIN_TOKEN = "the-admin-token-for-this-script"
+SEED = "🎲" * 200
+PORTS = [int(os.environ["PORT"]), int(os.environ["PORT"]) + 1]
+MAX_LOG_SIZE, MAX_SAMPLE_SIZE, MAX_CATCH = 2**53 - 1, 100_000, 100
+MASK = 2**64 - 1
+
+
+def siphash24(key, message):
+    k0, k1 = struct.unpack("<QQ", key)
+    a, b = k0 ^ 0x736F6D6570736575, k1 ^ 0x646F72616E646F6D
+    c, d = k0 ^ 0x6C7967656E657261, k1 ^ 0x7465646279746573
+
+    def rotate(x, by):
+        return (x << by | x >> 64 - by) & MASK
+
+    def rounds(count):
+        nonlocal a, b, c, d
+        for _ in range(count):
+            a, c = a + b & MASK, c + d & MASK
+            b, d = rotate(b, 13) ^ a, rotate(d, 16) ^ c
+            a, c = rotate(a, 32) + d & MASK, c + b & MASK
+            b, d = rotate(b, 17) ^ c, rotate(d, 21) ^ a
+            c = rotate(c, 32)
+
+    padded = message + bytes(7 - len(message) % 8) + bytes([len(message)])
+    for (word,) in struct.iter_unpack("<Q", padded):
+        d ^= word
+        rounds(2)
+        a ^= word
+    c ^= 0xFF
+    rounds(4)
+    return a ^ b ^ c ^ d
+
+
+def draw(seed, log_size, sample_size):
+    key = hashlib.sha256(seed.encode()).digest()[:16]
+    chosen, counter = set(), 0
+    while len(chosen) < min(sample_size, log_size):
+        value = siphash24(key, struct.pack("<QQ", log_size, counter))
+        if value < 2**64 - 2**64 % log_size:
+            chosen.add(value % log_size)
+        counter += 1
+    return sorted(chosen)
+
+
+def binomial_tail(draws, chance, at_least):
+    """On a log this large, drawing with replacement has the same odds to well over nine places."""
+    return 1 - sum(
+        math.exp(
+            math.log(math.comb(draws, n)) + n * math.log(chance) + (draws - n) * math.log1p(-chance)
+        )
+        for n in range(at_least)
+    )
+
+
+def send(token, path, body=None, port=PORTS[0]):
+    request = urllib.request.Request(
+        f"http://127.0.0.1:{port}{path}",
+        data=None if body is None else json.dumps(body).encode(),
+        headers={"authorization": f"Bearer {token}", "content-type": "application/json"},
+    )
+    with urllib.request.urlopen(request, timeout=60) as reply:
+        return reply.read().decode("utf-8-sig")
+
+
+def call(*args, **options):
+    return json.loads(send(*args, **options))
+
+
+def wait_until(is_done):
+    deadline = time.monotonic() + 90
+    while not is_done():
+        assert time.monotonic() < deadline, "timed out"
+        time.sleep(0.1)
+
+
+def is_up(port):
+    try:
+        send(ADMIN_TOKEN, "/healthz", port=port)
+    except OSError:
+        return False
+    return True
+
+
+def add_account(role):
+    added = call(ADMIN_TOKEN, "/accounts", {"name": role, "role": role})
+    return call(ADMIN_TOKEN, f"/accounts/{added['id']}/token", {})["token"]
+
+
+def check(keeper, auditor, log_size, tampered, positions, confidence):
+    log = call(keeper, "/logs", {"name": f"log of {log_size}", "size": log_size})
+    plan = {"sample_size": MAX_SAMPLE_SIZE, "tampered": tampered, "catch_at_least": MAX_CATCH}
+    body = {**plan, "log_id": log["id"], "seed": SEED, "period_seconds": 86_400}
+    audits = [f"/audits/{call(auditor, '/audits', body, port=port)['id']}" for port in PORTS * 3]
+    wait_until(lambda: all(call(auditor, audit)["runs"] for audit in audits))
+
+    for audit in audits:
+        assert len(call(auditor, f"{audit}/samples")["items"]) == 1
+        sample = call(auditor, f"{audit}/samples/1", port=PORTS[1])
+        assert sample["positions"] == positions
+        assert abs(sample["confidence"] - confidence) < 1e-9, (sample["confidence"], confidence)
+
+    rows = list(csv.reader(send(auditor, f"{audit}/samples/1/checklist.csv").splitlines()))
+    assert [int(row[0].lstrip("'")) for row in rows[1:]] == positions
+
+    given = {"seed": SEED, "log_size": log_size}
+    assert call(auditor, f"{audit}/samples/1/confirm", given)["confirmed"]
+    assert call(auditor, "/redraw", {**given, "sample_size": MAX_SAMPLE_SIZE})["positions"] == positions
+    query = urllib.parse.urlencode({**plan, "log_size": log_size})
+    assert call(auditor, f"/confidence?{query}")["confidence"] == sample["confidence"]
+
+
+# The example in the paper that defines SipHash.
+assert siphash24(bytes(range(16)), bytes(range(15))) == 0xA129CA6149BE45E5
+
+servers = [
+    subprocess.Popen(
+        [os.environ["PROGRAM"]], env={**os.environ, "PORT": str(port), "ADMIN_TOKEN": ADMIN_TOKEN}
+    )
+    for port in PORTS
+]
+try:
+    wait_until(lambda: all(is_up(port) for port in PORTS))
+    keeper, auditor = add_account("keeper"), add_account("auditor")
+
+    tampered = MAX_LOG_SIZE // 1000
+    positions = draw(SEED, MAX_LOG_SIZE, MAX_SAMPLE_SIZE)
+    confidence = binomial_tail(MAX_SAMPLE_SIZE, tampered / MAX_LOG_SIZE, MAX_CATCH)
+    check(keeper, auditor, MAX_LOG_SIZE, tampered, positions, confidence)
+
+    # Drawing a whole log takes the most hashes, since the last few positions are rarely hit.
+    check(keeper, auditor, MAX_SAMPLE_SIZE, MAX_CATCH, list(range(MAX_SAMPLE_SIZE)), 1)
+finally:
+    for server in servers:
+        server.terminate()
+    for server in servers:
+        server.wait()
