@@ -1,10 +1,13 @@
 // When an audit runs.
 import ./sizes { PeriodSeconds }
 
+// A sum of times stops at the last Moment, so there'd be no next run near that.
+const year_10000 = Moment.from_seconds(253_402_300_800)
+
 // Returns the first time after `now` that's a whole number of periods after `due`. So a late run
 // doesn't shift the schedule, and the times that an outage missed are skipped.
 pub fn next_run(due: Moment, period_seconds: PeriodSeconds, now: Moment) -> Moment {
-  require due <= now
+  require due <= now < year_10000
   claim now < result and (result - now).micros() <= period_seconds * 1_000_000
   claim (result - due).micros() % (period_seconds * 1_000_000) == 0
 
