@@ -13,3 +13,19 @@
 5. A run stores one sample, even if the server crashes, and a stored sample never changes.
 6. A log's keeper can't see a seed or a sample, which would tell them where tampering is safe.
 7. A log's size never goes down, and only its keeper reports it.
+
+## Other rules
+- An audit's first run is at once, and the rest are whole periods after it.
+- After an outage, an audit runs once and skips the other times that it missed, since the log's size at those times isn't known. A sample's `due_at` and `drawn_at` show the gap.
+- A run that fails is tried again until it works, with the log's size at that time.
+- A run uses the last reported size, however old. The sample's `log_reported_at` says how old.
+- An empty log gets an empty sample, with a confidence of 0.
+- If `tampered` is more than the log's size, the whole log counts as tampered with.
+- An audit is refused if `catch_at_least` is more than its `tampered` or its `sample_size`. `GET /confidence` answers 0 for that.
+- For one seed and log size, a larger sample includes a smaller one. Two logs of the same size get the same sample from one seed.
+- An audit can't be edited, restarted or deleted. If it's stopped during a draw, that sample isn't stored.
+- Every auditor sees every audit and its seed, so an auditor or staff can't add a log.
+- An audit goes on running if its auditor's token is replaced, since it's the team's.
+- A report of a smaller size gets 409. To correct one that was too large, add a new log.
+- One keeper can't have two logs with the same name.
+- In a checklist, a position of more than 11 digits has a `'` before it, so that a spreadsheet won't round it.
