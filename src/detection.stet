@@ -37,13 +37,7 @@ pub fn confidence(
   var at_least = List<Chance>.filled(catch_at_least + 1, 0)
   at_least[0] = certain
   for drawn in 0..min(requested, log_size) {
-    invariant at_least.size == catch_at_least + 1
-    invariant every n in 0..at_least.size {
-      at_least[n] == chance_after(log_size, tampered, drawn, n)
-    }
-
     for caught in reverse 0..catch_at_least {
-      invariant at_least.size == catch_at_least + 1
       invariant every n in 0..at_least.size {
         at_least[n]
           == chance_after(log_size, tampered, if n > caught { drawn + 1 } else { drawn }, n)
