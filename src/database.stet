@@ -76,5 +76,27 @@ pub Migrations is db.Schema {
     ),
     db_rules.on_update("sample_is_final", "sample", "false"),
     db_rules.on_delete("sample_is_kept", "sample", "false"),
+
+    // An old sample is confirmed from its audit's plan, so only `runs` and `next_run_at` may
+    // change.
+    db_rules.on_update(
+      "plan_is_final",
+      "audit",
+      """
+        (new.id, new.log_id, new.auditor_id, new.seed, new.sample_size, new.period_seconds,
+          new.tampered, new.catch_at_least)
+        = (old.id, old.log_id, old.auditor_id, old.seed, old.sample_size, old.period_seconds,
+          old.tampered, old.catch_at_least)
+        """,
+    ),
+    db_rules.on_update(
+      "audit_stays_stopped",
+      "audit",
+      "old.next_run_at is not null or new.next_run_at is null",
+    ),
+
+    // A foreign key lets one statement delete a row and put another in its place.
+    db_rules.on_delete("audit_is_kept", "audit", "false"),
+    db_rules.on_delete("log_is_kept", "log", "false"),
   ]
 }

@@ -298,10 +298,11 @@ test "a stored sample that isn't what its seed gives is not confirmed" {
     wait_for_runs(ann, 1)
 
     // This is the seed's sample of four, where the audit asks for five.
-    expect not is_refused("""
+    expect refusal("""
       insert into sample (audit_id, run, due_at, drawn_at, log_size, log_reported_at, confidence, positions)
       values (1, 9, now(), now(), 1000, now(), 0.5, {sampling.draw("2027-Q1", 1000, 4)}::bigint[])
       """)
+      is none
     expect confirm(ann, "2027-Q1", 1000, run: 9).json_at("confirmed") == "false"
   })
 }
@@ -376,12 +377,18 @@ test "a stop that races a run is never undone by it" {
   })
 }
 
-fn is_refused(statement: sql.Statement) -> Bool {
+// ## The database's own rules
+
+// Sends a statement as another program would, and returns the name of the rule that refused it.
+fn refusal(statement: sql.Statement) -> Text? {
   with db.Pool = db.new_pool(), db.Db = test_db.of_scene() {
-    db.transaction(tx => { _ = tx.execute(statement) }) catch _ { return true }
+    db.transaction(tx => { _ = tx.execute(statement) }) catch e {
+      why = "{e.detail()}"
+      return copy why.trim_prefix("it broke the rule ")
+    }
   }
 
-  false
+  none
 }
 
 test "the database itself keeps samples as they are, and logs from shrinking" {
@@ -389,10 +396,41 @@ test "the database itself keeps samples as they are, and logs from shrinking" {
     (_, ann) = set_up_log(1000)
     _ = register(ann)
     wait_for_runs(ann, 1)
-    expect is_refused("update sample set positions = array[1, 2, 3, 4, 5]")
-    expect is_refused("delete from sample")
-    expect is_refused("update log set size = 999")
-    expect not is_refused("update log set size = 1001")
+    expect refusal("update sample set positions = array[1, 2, 3, 4, 5]") == "sample_is_final"
+    expect refusal("delete from sample") == "sample_is_kept"
+    expect refusal("update log set size = 999") == "log_never_shrinks"
+    expect refusal("""
+      with gone as (delete from log returning *)
+      insert into log select id, keeper_id, name, 999, reported_at from gone
+      """)
+      == "log_is_kept"
+    expect refusal("update log set size = 1001") is none
+  })
+}
+
+test "the database itself keeps an audit's plan as it is" {
+  with_server(() => {
+    (kim, ann) = set_up_log(1000)
+    _ = (add_log(kim, 1000, "refunds"), register(ann))
+    wait_for_runs(ann, 1)
+    expect refusal("update audit set log_id = 2") == "plan_is_final"
+    expect refusal("update audit set auditor_id = 1") == "plan_is_final"
+    expect refusal("update audit set seed = '2027-Q2'") == "plan_is_final"
+    expect refusal("update audit set sample_size = 4") == "plan_is_final"
+    expect refusal("update audit set period_seconds = 60") == "plan_is_final"
+    expect refusal("update audit set tampered = 1") == "plan_is_final"
+    expect refusal("update audit set catch_at_least = 2") == "plan_is_final"
+    expect refusal("""
+      with gone as (delete from audit returning *)
+      insert into audit select id, log_id, auditor_id, '2027-Q2', sample_size, period_seconds,
+        tampered, catch_at_least, runs, next_run_at from gone
+      """)
+      == "audit_is_kept"
+
+    expect ann.post("/audits/1/stop", "").status() == 200
+    expect refusal("update audit set next_run_at = now()") == "audit_stays_stopped"
+    expect ann.post("/audits/1/stop", "").status() == 200
+    expect confirm(ann, "2027-Q1", 1000).json_at("confirmed") == "true"
   })
 }
 
