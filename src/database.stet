@@ -98,5 +98,45 @@ pub Migrations is db.Schema {
     // A foreign key lets one statement delete a row and put another in its place.
     db_rules.on_delete("audit_is_kept", "audit", "false"),
     db_rules.on_delete("log_is_kept", "log", "false"),
+
+    // Samples and plans never change, so these only have to hold when a sample is added. They
+    // leave older samples alone, since a bad one couldn't be repaired and would stop the startup.
+    db.step(
+      "positions_rise",
+      """
+        create function is_strictly_rising(list bigint[]) returns boolean language sql immutable
+          return list = array(
+            select distinct item from unnest(list) item where item is not null order by item);
+        alter table sample
+          add constraint positions_rise check (is_strictly_rising(positions)) not valid
+        """,
+    ),
+    db_rules.on_insert(
+      "sample_has_planned_size",
+      "sample",
+      "new.size = (select least(sample_size, new.log_size) from audit where id = new.audit_id)",
+    ),
+    db_rules.on_insert(
+      "sample_is_within_log",
+      "sample",
+      """
+        new.log_size <= (
+          select log.size from audit join log on log.id = audit.log_id
+          where audit.id = new.audit_id)
+        """,
+    ),
+
+    // It's 1 exactly if the sample can't miss, and 0 if it can't catch enough.
+    db_rules.on_insert(
+      "confidence_fits_plan",
+      "sample",
+      """
+        exists (
+          select from audit where id = new.audit_id
+            and (new.confidence = 1)
+              = (new.size - greatest(new.log_size - tampered, 0) >= catch_at_least)
+            and (new.confidence = 0 or catch_at_least <= least(new.size, tampered)))
+        """,
+    ),
   ]
 }

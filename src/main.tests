@@ -8,6 +8,7 @@ import server/access_test { Customer }
 import server/db { Schema }
 import server/scenarios { Reply, TestClient, anonymous, as_user, becomes_true, kill, start, wait }
 import server/test_db
+import ./detection { Confidence }
 import ./sampling
 
 with scenarios
@@ -17,6 +18,9 @@ const admin_token: Str = "the admin's token for tests"
 // The test database accepts any client, so its password is empty.
 with Keys, KeyChecks =
   FakeKeys.with_keys([("DATABASE_URL", "".bytes), ("ADMIN_TOKEN", admin_token.bytes)])
+
+// How many migrations the first release had.
+const first_release = 10
 
 fn with_server(scene: fn()) { test_db.run(main, database.Migrations.steps, scene) }
 
@@ -292,18 +296,21 @@ test "another auditor confirms a sample with its seed and log size, after the lo
 }
 
 test "a stored sample that isn't what its seed gives is not confirmed" {
-  with_server(() => {
-    (_, ann) = set_up_log(1000)
-    _ = register(ann)
-    wait_for_runs(ann, 1)
-
-    // This is the seed's sample of four, where the audit asks for five.
-    expect refusal("""
-      insert into sample (audit_id, run, due_at, drawn_at, log_size, log_reported_at, confidence, positions)
-      values (1, 9, now(), now(), 1000, now(), 0.5, {sampling.draw("2027-Q1", 1000, 4)}::bigint[])
-      """)
-      is none
-    expect confirm(ann, "2027-Q1", 1000, run: 9).json_at("confirmed") == "false"
+  // The second is the seed's sample of four, where the audit asks for five. The database would
+  // refuse that now, so they're stored before the migration that added the rule.
+  expect sampling.draw("2027-Q1", 1000, 4) == [14, 417, 469, 677]
+  old_rows: Sql = """
+    insert into log values (1, 1, 'payments', 1000, now());
+    insert into audit values (1, 1, 1, '2027-Q1', 5, 600, 100, 1, 3, null);
+    insert into sample values
+      (1, 1, now(), now(), 1000, now(), 0.5, array[14, 359, 417, 469, 677]),
+      (1, 2, now() + '10m', now(), 1000, now(), 0.5, array[14, 417, 469, 677]),
+      (1, 3, now() + '20m', now(), 1000, now(), 0.5, array[14, 359, 418, 469, 677])
+    """
+  test_db.run(main, database.Migrations.steps[..first_release], inserts: [old_rows], () => {
+    ann = add_account("ann", :auditor)
+    verdicts = [1, 2, 3].map(run => confirm(ann, "2027-Q1", 1000, run).json_at("confirmed"))
+    expect verdicts == ["true", "false", "false"]
   })
 }
 
@@ -383,6 +390,7 @@ test "a stop that races a run is never undone by it" {
 fn refusal(statement: sql.Statement) -> Text? {
   with db.Pool = db.new_pool(), db.Db = test_db.of_scene() {
     db.transaction(tx => { _ = tx.execute(statement) }) catch e {
+      if e.cause is :constraint(name) { return "{name}" }
       why = "{e.detail()}"
       return copy why.trim_prefix("it broke the rule ")
     }
@@ -398,6 +406,7 @@ test "the database itself keeps samples as they are, and logs from shrinking" {
     wait_for_runs(ann, 1)
     expect refusal("update sample set positions = array[1, 2, 3, 4, 5]") == "sample_is_final"
     expect refusal("delete from sample") == "sample_is_kept"
+    expect refusal("truncate sample") is not none
     expect refusal("update log set size = 999") == "log_never_shrinks"
     expect refusal("""
       with gone as (delete from log returning *)
@@ -431,6 +440,60 @@ test "the database itself keeps an audit's plan as it is" {
     expect refusal("update audit set next_run_at = now()") == "audit_stays_stopped"
     expect ann.post("/audits/1/stop", "").status() == 200
     expect confirm(ann, "2027-Q1", 1000).json_at("confirmed") == "true"
+  })
+}
+
+// Tries to add a sample to audit 1, and returns the rule that refused it.
+fn refusal_of_sample(log_size: Int, positions: Str, confidence: Confidence = 0.5) -> Text? {
+  refusal("""
+    insert into sample
+      (audit_id, run, due_at, drawn_at, log_size, log_reported_at, confidence, positions)
+    select 1, max(run) + 1, max(due_at) + '1s', now(), {log_size}, now(), {confidence},
+      {positions}::text::bigint[]
+    from sample
+    """)
+}
+
+test "the database itself refuses a sample that breaks the spec's rules" {
+  with_server(() => {
+    (_, ann) = set_up_log(1000)
+    _ = register(ann, Plan { sample_size: 3 })
+    wait_for_runs(ann, 1)
+    for positions in [`{1,1,2}`, `{1,2,1}`, `{2,1,3}`, `{1,2,null}`, `{{1},{2},{3}}`] {
+      expect refusal_of_sample(1000, positions) == "positions_rise"
+    }
+
+    expect refusal_of_sample(1000, `{}`, 0) == "sample_has_planned_size"
+    expect refusal_of_sample(1000, `{1,2}`) == "sample_has_planned_size"
+    expect refusal_of_sample(1000, `{1,2,3,4}`) == "sample_has_planned_size"
+    expect refusal_of_sample(2, `{0}`, 1) == "sample_has_planned_size"
+    expect refusal_of_sample(-1, `{}`, 0) == "sample_has_planned_size"
+    expect refusal_of_sample(1000, `{-1,1,2}`) == "sample_check"
+    expect refusal_of_sample(1000, `{1,2,1000}`) == "sample_check"
+    expect refusal_of_sample(1001, `{1,2,1000}`) == "sample_is_within_log"
+
+    expect refusal_of_sample(1000, `{0,1,999}`) is none
+    expect refusal_of_sample(2, `{0,1}`, 1) is none and refusal_of_sample(0, `{}`, 0) is none
+  })
+}
+
+test "the database itself refuses a confidence that the audit's numbers rule out" {
+  with_server(() => {
+    (_, ann) = set_up_log(1000)
+    _ = register(ann, Plan { sample_size: 3, tampered: 10, catch_at_least: 2 })
+    wait_for_runs(ann, 1)
+    expect refusal_of_sample(12, `{0,1,2}`, -0.1) == "sample_confidence_check"
+    expect refusal_of_sample(12, `{0,1,2}`, 1.1) == "sample_confidence_check"
+
+    // Three positions can miss if two entries are intact, but not if only one is.
+    expect refusal_of_sample(12, `{0,1,2}`, 1) == "confidence_fits_plan"
+    expect refusal_of_sample(12, `{0,1,2}`, 0.954545455) is none
+    expect refusal_of_sample(11, `{0,1,2}`, 0.999999999) == "confidence_fits_plan"
+    expect refusal_of_sample(11, `{0,1,2}`, 1) is none
+
+    // One position can't catch two.
+    expect refusal_of_sample(1, `{0}`, 0.000000001) == "confidence_fits_plan"
+    expect refusal_of_sample(1, `{0}`, 0) is none
   })
 }
 
