@@ -17,6 +17,9 @@ import ./planning
 import ./runs
 import ./samples
 
+// Every sample is written by this one function, which claims what it holds.
+claim never uses access.samples_for_job except [runs.store]
+
 fn add_routes(edit router: http.Router<Text>) {
   accounts.add_routes(edit router)
   logs.add_routes(edit router)

@@ -2,16 +2,19 @@
 // again, in whichever copy of the server gets to it first.
 import cores
 import error
-import server/db { Tx }
+import sql { Row }
+import server/db { Db, Tx }
 import server/jobs
 import server/jobs_sql
 import server/row
-import ./access
+import server/row_ids { Id }
+import ./access { Audits, Samples }
 import ./audits { Audit }
 import ./detection { Confidence }
 import ./logs { KeptLog }
 import ./sampling
 import ./schedule
+import ./sizes { LogSize }
 
 pub fn run() {
   jobs_sql.run_due(
@@ -29,7 +32,28 @@ pub fn run() {
 
 // An audit and its log, as they were when the run began.
 data Run { audit: Audit, log: KeptLog, began_at: Moment }
-data Drawn { run: Run, positions: List<Int>, confidence: Confidence }
+
+// What a run has worked out from its audit's plan and its log's size.
+type Drawn { run: Run, positions: List<Int>, confidence: Confidence }
+  claim @positions == sampling.draw(@run.audit.seed, @run.log.size, @run.audit.sample_size)
+  claim @positions.size == min(@run.audit.sample_size, @run.log.size)
+  claim every i, position in @positions {
+    0 <= position < @run.log.size and not @positions[..i].has(position)
+  }
+  claim @confidence == detection.confidence(
+    @run.log.size, @run.audit.sample_size, @run.audit.tampered, @run.audit.catch_at_least,
+  )
+
+data NewSample is Row {
+  audit_id: Id<Audits>,
+  run: Int,
+  due_at: Moment,
+  drawn_at: Moment,
+  log_size: LogSize,
+  log_reported_at: Moment,
+  confidence: Confidence,
+  positions: List<Int>,
+}
 
 fn begin(edit tx: Tx, audit: Audit, _was_cut_short: Bool) -> Run? {
   log = row.required(tx.find<KeptLog>(access.logs_for_job(), audit.log_id))
@@ -54,15 +78,49 @@ fn draw(run: Run) -> Drawn {
 fn save(edit tx: Tx, found: Audit?, drawn: Drawn) {
   audit = row.required(found)
   due_at = audit.next_run_at else return  // It was stopped during the draw.
-  Run { log, began_at, .. } = drawn.run
   runs = audit.runs + 1
-  tx.execute("""
-    insert into {access.samples_for_job()}
-      (audit_id, run, due_at, drawn_at, log_size, log_reported_at, confidence, positions)
-    values ({audit.id}, {runs}, {due_at}, {began_at}, {log.size}, {log.reported_at},
-      {drawn.confidence}, {drawn.positions}::bigint[])
-    """)
+  store(edit tx, drawn, runs, due_at)
 
-  next_run_at = schedule.next_run(due_at, audit.period_seconds, began_at)
+  next_run_at = schedule.next_run(due_at, audit.period_seconds, drawn.run.began_at)
   tx.save(access.running_audits_for_job(), audit, Audit { ..audit, runs, next_run_at })
+}
+
+// main.stet claims that nothing else can write a sample.
+fn store(edit tx: Tx, drawn: Drawn, run: Int, due_at: Moment) {
+  spec audit = drawn.run.audit
+
+  // The row has what its audit's plan gives for the log size that's in the row.
+  claim before Tx.insert<Samples, sql.Everyone, NewSample>(_, _, sample) {
+    sample.audit_id == audit.id
+      and sample.log_size == drawn.run.log.size
+      and sample.positions == sampling.draw(audit.seed, sample.log_size, audit.sample_size)
+      and sample.confidence == detection.confidence(
+        sample.log_size, audit.sample_size, audit.tampered, audit.catch_at_least,
+      )
+  }
+
+  // Whatever drew it, the row keeps the spec's rules.
+  claim before Tx.insert<Samples, sql.Everyone, NewSample>(_, _, sample) {
+    sample.positions.size == min(audit.sample_size, sample.log_size)
+      and 0 <= sample.confidence <= 1
+      and every i, position in sample.positions {
+        0 <= position < sample.log_size and not sample.positions[..i].has(position)
+      }
+  }
+
+  // It writes that row, and nothing else.
+  claim Tx.insert<Samples, sql.Everyone, NewSample> called and Tx.insert.calls.size == 1
+  claim never uses Db.write except [Tx.insert]
+
+  Run { log, began_at, .. } = drawn.run
+  tx.insert(access.samples_for_job(), NewSample {
+    audit_id: drawn.run.audit.id,
+    run,
+    due_at,
+    drawn_at: began_at,
+    log_size: log.size,
+    log_reported_at: log.reported_at,
+    confidence: drawn.confidence,
+    positions: drawn.positions,
+  })
 }
