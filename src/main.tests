@@ -6,8 +6,11 @@ import tasks
 import time
 import server/access_test { Customer }
 import server/db { Schema }
-import server/scenarios { Reply, TestClient, anonymous, as_user, becomes_true, kill, start, wait }
+import server/scenarios {
+  Reply, TestClient, anonymous, as_user, becomes_true, kill, move_clock, start, wait,
+}
 import server/test_db
+import server/two_worlds
 import ./detection { Confidence }
 import ./sampling
 
@@ -523,4 +526,47 @@ fn set_up_keeper(name: Str) -> Customer {
 test "each route keeps keepers from each other's logs, and from the audits" {
   set_time_limit(5m)
   access_test.run(with_server, set_up_keeper, read_rows: test_db.rows)
+}
+
+fn secret_plan(seed: Str, sample_size: Int) -> Plan {
+  Plan { seed, sample_size, period_seconds: 60, tampered: 1 }
+}
+
+// Registers an audit of log 1, and waits for its first sample.
+fn begin_audit(auditor: TestClient, seed: Str, sample_size: Int) -> Reply {
+  registered = register(auditor, secret_plan(seed, sample_size))
+  wait(1s)
+  expect auditor.get("/audits/1/samples/1").status() == 200
+  registered
+}
+
+// This plays the scene in two worlds, whose audits differ, and then tries every route in both with
+// each number and word that the scene used. It fails if Kim is sent anything different.
+test "no reply to a keeper depends on a seed or a sample" {
+  set_time_limit(5m)
+  two_worlds.run(with_server, worlds => {
+    (kim, auditor) = set_up_log(1000)
+    ann = auditor.with_header("idempotency-key", "k")
+    _ = worlds.secretly_either(
+      owner: ann,
+      outsiders: [kim],
+      () => begin_audit(ann, "2027-Q1", 2),
+      () => begin_audit(ann, "a longer seed", 3),
+    )
+
+    // Kim guesses the first world's seed, Ann's key and one of that world's positions.
+    _ = confirm(kim, "2027-Q1", 1000)
+    _ = register(kim.with_header("idempotency-key", "k"), secret_plan("2027-Q1", 2))
+    _ = kim.post("/audits/1/stop", "")
+    position = sampling.draw("2027-Q1", 1000, 2)[1]
+    _ = (add_log(kim, position, "2027-Q1"), report_size(kim, position))
+
+    // The log grows, and is sampled again.
+    _ = report_size(kim, 1001)
+    move_clock(1m)
+    wait(2s)
+    expect ann.get("/audits/1").int_at("runs") == 2
+    _ = report_size(kim, 1001)
+    worlds.also_get(["/logs?limit=1"])
+  })
 }
