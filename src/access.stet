@@ -82,8 +82,10 @@ pub Logs is row_ids.Table {
   fn column() -> row_ids.Column { Logs.whole().ids_in("id") }
 }
 
+fn all_logs() -> sql.Writable<Logs, sql.Everyone> { Logs.rows() }
+
 pub fn own_logs(keeper: SignedIn<Text>) -> sql.Writable<Logs, sql.Everyone> {
-  Logs.rows().restrict_to("keeper_id = {account_id(keeper)}")
+  all_logs().restrict_to("keeper_id = {account_id(keeper)}")
 }
 
 // Every auditor sees every seed, so none of them may keep a log.
@@ -94,7 +96,7 @@ pub fn logs_to_add_to(caller: SignedIn<Text>) -> sql.Writable<Logs, sql.Everyone
 
 // Auditors see every log, and a keeper only their own.
 pub fn visible_logs(caller: SignedIn<Text>) -> sql.Rows<Logs> {
-  if caller.role >= auditor_rank { Logs.rows().read_only() } else { own_logs(caller).read_only() }
+  if caller.role >= auditor_rank { all_logs().read_only() } else { own_logs(caller).read_only() }
 }
 
 pub type Audits {}
@@ -129,7 +131,7 @@ pub fn samples(_: Auditor) -> sql.Rows<Samples> { Samples.rows().read_only() }
 // ## Tables for the job
 // These have no caller, so package.stet lets only runs.stet use them.
 
-pub fn logs_for_job() -> sql.Rows<Logs> { Logs.rows().read_only() }
+pub fn logs_for_job() -> sql.Rows<Logs> { all_logs().read_only() }
 
 pub fn running_audits_for_job() -> sql.Writable<Audits, sql.Everyone> {
   Audits.rows().where("next_run_at is not null")

@@ -138,5 +138,12 @@ pub Migrations is db.Schema {
             and (new.confidence = 0 or catch_at_least <= least(new.size, tampered)))
         """,
     ),
+
+    // Any other role sees the seeds.
+    db_rules.always(
+      "log_has_a_keeper",
+      "log",
+      "(select role from account where id = log.keeper_id) = 'keeper'",
+    ),
   ]
 }

@@ -8,6 +8,7 @@ import system
 import server/config
 import server/db { Db, Tx }
 import server/http
+import server/tables
 import ./access { Role }
 import ./accounts
 import ./audits
@@ -19,6 +20,18 @@ import ./samples
 
 // Every sample is written by this one function, which claims what it holds.
 claim never uses access.samples_for_job except [runs.store]
+
+// Only the job, and functions that take an Auditor, can name the tables of seeds and samples. So a
+// keeper's request has nothing to read them with.
+claim never uses tables.Shared.rows except [
+  access.all_logs,
+  access.audits,
+  access.managed_audits,
+  access.samples,
+  runs.run,
+]
+
+claim never uses tables.Shared.whole except [access.Logs.column, access.Audits.column]
 
 fn add_routes(edit router: http.Router<Text>) {
   accounts.add_routes(edit router)

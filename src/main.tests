@@ -303,7 +303,8 @@ test "a stored sample that isn't what its seed gives is not confirmed" {
   // refuse that now, so they're stored before the migration that added the rule.
   expect sampling.draw("2027-Q1", 1000, 4) == [14, 417, 469, 677]
   old_rows: Sql = """
-    insert into log values (1, 1, 'payments', 1000, now());
+    insert into account (name, role) values ('kim', 'keeper');
+    insert into log values (1, 2, 'payments', 1000, now());
     insert into audit values (1, 1, 1, '2027-Q1', 5, 600, 100, 1, 3, null);
     insert into sample values
       (1, 1, now(), now(), 1000, now(), 0.5, array[14, 359, 417, 469, 677]),
@@ -443,6 +444,16 @@ test "the database itself keeps an audit's plan as it is" {
     expect refusal("update audit set next_run_at = now()") == "audit_stays_stopped"
     expect ann.post("/audits/1/stop", "").status() == 200
     expect confirm(ann, "2027-Q1", 1000).json_at("confirmed") == "true"
+  })
+}
+
+test "the database itself keeps anyone who can see seeds from keeping a log" {
+  with_server(() => {
+    _ = (set_up_log(1000), add_account("lee", :keeper))
+    expect refusal("update account set role = 'auditor' where name = 'kim'") == "log_has_a_keeper"
+    expect refusal("update log set keeper_id = 3") == "log_has_a_keeper"
+    expect refusal("insert into log values (2, 1, 'the admin''s', 0, now())") == "log_has_a_keeper"
+    expect refusal("update account set role = 'auditor' where name = 'lee'") is none
   })
 }
 
