@@ -246,6 +246,89 @@ test "after an outage an audit runs once, and goes back to its schedule" {
   })
 }
 
+test "a sample says when its log's size was last reported, however long ago" {
+  with_server(() => {
+    (kim, ann) = set_up_log(1000)
+    added_at = moment_at(kim.get("/logs/1"), "reported_at")
+    move_clock(24h * 400)
+    _ = register(ann)
+    wait_for_runs(ann, 1)
+
+    // A refused report doesn't count, and one of the same size does.
+    expect report_size(kim, 999).status() == 409
+    move_clock(10m)
+    wait_for_runs(ann, 2)
+    reported_at = moment_at(report_size(kim, 1000), "reported_at")
+    expect 10m <= reported_at - (added_at + 24h * 400) < 11m
+    move_clock(10m)
+    wait_for_runs(ann, 3)
+
+    listed = ann.get("/audits/1/samples")
+    for i, expected in [reported_at, added_at, added_at] {
+      expect moment_at(listed, "items.{i}.log_reported_at") == expected
+      expect moment_at(ann.get("/audits/1/samples/{3 - i}"), "log_reported_at") == expected
+    }
+
+    expect moment_at(listed, "items.2.drawn_at") - added_at >= 24h * 400
+  })
+}
+
+// ## Lists
+
+data Listed is Json { audit_id: Int, run: Int }
+data Listing is Json { items: List<Listed>, next: Text? }
+
+fn range_down(from: Int, to: Int) -> List<Int> { List.filled_by(from - to + 1, i => from - i) }
+
+// Returns the runs on each page of audit 1's samples.
+fn pages_of_runs(auditor: TestClient, limit: Str, between_pages: fn()) -> List<List<Int>> {
+  var pages = List<List<Int>>(), after = ""
+  loop {
+    page = json.decode<Listing>(auditor.get("/audits/1/samples?{limit}after={after}").body)
+    expect page.items.all(item => item.audit_id == 1)
+    pages.push(page.items.map(item => item.run))
+    after = page.next else return pages
+    between_pages()
+  }
+}
+
+test "pages of samples are newest first, with none missed or repeated as more are drawn" {
+  with_server(() => {
+    (_, ann) = set_up_log(1000)
+    _ = (register(ann), register(ann))
+    wait_for_runs(ann, 1)
+    for runs in 2..=11 {
+      move_clock(10m)
+      wait_for_runs(ann, runs)
+    }
+
+    pages = pages_of_runs(ann, "limit=4&", () => {
+      move_clock(10m)
+      wait(2s)
+    })
+
+    expect pages == [[11, 10, 9, 8], [7, 6, 5, 4], [3, 2, 1]]
+    expect pages_of_runs(ann, "limit=13&", () => {}) == [range_down(13, 1)]
+    expect ann.get("/audits/1/samples?after=nonsense").status() == 400
+  })
+}
+
+test "a page has at most 100 samples" {
+  with_server(() => {
+    (_, ann) = set_up_log(0)
+    _ = register(ann)
+    wait_for_runs(ann, 1)
+    expect refusal("""
+      insert into sample
+      select 1, later, due_at + later * interval '10m', drawn_at, 0, log_reported_at, 0, positions
+      from sample, generate_series(2, 201) later
+      """)
+      is none
+    expect pages_of_runs(ann, "", () => {}) == [range_down(201, 102), range_down(101, 2), [1]]
+    expect ann.get("/audits/1/samples?limit=101").status() == 400
+  })
+}
+
 // ## Checklists
 
 const checklist_heading: Str = "\u{feff}position (from zero),intact,checked by,notes\r\n"
