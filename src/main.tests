@@ -416,6 +416,121 @@ test "an auditor can redraw a sample or size one without an audit" {
   })
 }
 
+// ## A model
+// Three audits, whose numbers all differ, of two logs. No audit has the same id as its log.
+
+const plans: List<Plan> = [
+  Plan {
+    log_id: 2,
+    seed: "a",
+    sample_size: 4,
+    period_seconds: 600,
+    tampered: 7,
+    catch_at_least: 2,
+  },
+  Plan { log_id: 1, seed: "b", sample_size: 9, period_seconds: 1200, tampered: 3 },
+  Plan {
+    log_id: 2,
+    seed: "c",
+    sample_size: 6,
+    period_seconds: 1800,
+    tampered: 8,
+    catch_at_least: 5,
+  },
+]
+
+type LogIndex = Int where 0 <= it < 2
+type AuditIndex = Int where 0 <= it < 3
+type Action = grow(LogIndex, u8) | pass_ten_minutes | stop(AuditIndex) | crash
+type Actions = List<Action> where it.size <= 12
+
+data Stored is Json { log_size: Int, size: Int, confidence: Confidence, positions: List<Int> }
+
+// Expects the audit to have a sample for each of these sizes of its log, and no more.
+fn expect_samples(auditor: TestClient, id: Int, plan: Plan, log_sizes: [Int]) {
+  expect auditor.get("/audits/{id}").int_at("runs") == log_sizes.size
+  expect auditor.get("/audits/{id}/samples").int_at("items.size") == log_sizes.size
+  for i, log_size in log_sizes {
+    path = "/audits/{id}/samples/{i + 1}"
+    positions = sampling.draw(plan.seed, log_size, plan.sample_size)
+    expect json.decode<Stored>(auditor.get(path).body) == Stored {
+      log_size,
+      size: min(plan.sample_size, log_size),
+      confidence: detection.confidence(
+        log_size,
+        plan.sample_size,
+        plan.tampered,
+        plan.catch_at_least else 1,
+      ),
+      positions,
+    }
+
+    rows = positions.map(position => "{position},,,\r\n").join("")
+    expect auditor.get("{path}/checklist.csv").body == "{checklist_heading}{rows}"
+    given = json.object().put("seed", plan.seed).put("log_size", log_size).finish()
+    expect auditor.post("{path}/confirm", given).json_at("confirmed") == "true"
+  }
+}
+
+fn compare_with_model(actions: [Action]) {
+  with_server(() => {
+    (kim, ann) = set_up_log(5)
+    _ = add_log(kim, 20, "refunds")
+    for plan in plans { expect register(ann, plan).status() == 201 }
+    wait(2s)
+
+    var log_sizes = [5, 20], elapsed_seconds = 0, stopped = Set<Int>()
+    var sampled: List<List<Int>> = plans.map(plan => [log_sizes[plan.log_id - 1]])
+    for action in actions {
+      match action {
+        :grow(log, entries) => {
+          log_sizes[log] += entries
+          body = json.object().put("size", log_sizes[log]).finish()
+          expect kim.put("/logs/{log + 1}/size", body).status() == 200
+        }
+        :pass_ten_minutes => {
+          move_clock(10m)
+          wait(2s)
+          elapsed_seconds += 600
+          for i, plan in plans {
+            if elapsed_seconds % plan.period_seconds == 0 and not stopped.has(i) {
+              sampled[i].push(log_sizes[plan.log_id - 1])
+            }
+          }
+        }
+        :stop(audit) => {
+          expect ann.post("/audits/{audit + 1}/stop", "").status() == 200
+          stopped.add(audit)
+        }
+        :crash => {
+          kill()
+          start([])
+        }
+      }
+    }
+
+    for i, plan in plans { expect_samples(ann, i + 1, plan, sampled[i]) }
+  })
+}
+
+test "each audit samples its own log, by its own plan and schedule" {
+  compare_with_model([
+    :grow(0, 10),
+    :pass_ten_minutes,
+    :grow(1, 30),
+    :pass_ten_minutes,
+    :crash,
+    :stop(0),
+    :grow(1, 1),
+    :pass_ten_minutes,
+    :pass_ten_minutes,
+  ])
+}
+
+test "the samples agree with the model, whatever happens between runs" (actions: Actions) {
+  compare_with_model(actions)
+}
+
 // ## Failures
 
 fn stored_runs() -> List<List<Text?>> {
