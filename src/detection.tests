@@ -46,11 +46,14 @@ fn by_counting(log_size: Int, size: Int, tampered: Int, catch_at_least: Int) -> 
 
 // It may be off by half of the last place, and by what the steps lose. Just under 1, it's rounded
 // down instead.
-fn agrees(log_size: LogSize, size: SampleSize, tampered: Tampered, catch_at_least: Catch) -> Bool {
-  exact = by_counting(log_size, size, tampered, catch_at_least)
-  given = confidence(log_size, size, tampered, catch_at_least)
+fn is_near(given: Confidence, exact: Int) -> Bool {
   if exact > 999_999_999_000_000 { return given >= 0.999999999 }
   (given.units * 1_000_000 - exact).abs() <= 510_000
+}
+
+fn agrees(log_size: LogSize, size: SampleSize, tampered: Tampered, catch_at_least: Catch) -> Bool {
+  exact = by_counting(log_size, size, tampered, catch_at_least)
+  is_near(confidence(log_size, size, tampered, catch_at_least), exact)
 }
 
 test "it agrees with the textbook on every small log" {
@@ -66,4 +69,24 @@ test "it agrees with the textbook on every small log" {
 test "it agrees with the textbook on large logs" {
   log_size = each(1000, 123_456_789, max_log_size)
   expect agrees(log_size, 150, log_size / each(2, 7, 100), each(1, 2, 20, 75))
+}
+
+// The odds are the same if the sample is fixed and the tampered entries are chosen at random.
+// Counting that way round keeps the numbers small, however large the sample is.
+test "it agrees with the textbook on a large sample that's a good part of its log" {
+  set_time_limit(120s)
+  (log_size, size, tampered, catch_at_least) = each(
+    (2000, 1000, 200, 100),
+    (30_000, 10_000, 12, 1),
+    (20_001, 20_000, 100, 100),
+    (100_001, 100_000, 1, 1),
+    (110_000, 100_000, 25, 23),
+    (200_000, 100_000, 20, 2),
+    (250_000, 100_000, 250, 100),
+    (1_000_000, 99_999, 300, 40),
+  )
+
+  given = confidence(log_size, size, tampered, catch_at_least)
+  expect is_near(given, by_counting(log_size, tampered, size, catch_at_least))
+  expect 0.01 < given < 1  // A chance that's next to 0 would agree however it was worked out.
 }

@@ -69,6 +69,16 @@ def binomial_tail(draws, chance, at_least):
     )
 
 
+def exact_tail(log_size, size, tampered, at_least):
+    """The textbook's formula. Python divides whole numbers of any size to the nearest float."""
+    intact = log_size - tampered
+    ways, misses = math.comb(intact, size), 0
+    for caught in range(at_least):
+        misses += math.comb(tampered, caught) * ways
+        ways = ways * (size - caught) // (intact - size + caught + 1)
+    return 1 - misses / math.comb(log_size, size)
+
+
 def send(token, path, body=None, port=PORTS[0]):
     request = urllib.request.Request(
         f"http://127.0.0.1:{port}{path}",
@@ -143,6 +153,11 @@ try:
     positions = draw(SEED, MAX_LOG_SIZE, MAX_SAMPLE_SIZE)
     confidence = binomial_tail(MAX_SAMPLE_SIZE, tampered / MAX_LOG_SIZE, MAX_CATCH)
     check(keeper, auditor, MAX_LOG_SIZE, tampered, positions, confidence)
+
+    # Here the sample is two fifths of the log, so each draw changes the odds of the next.
+    positions = draw(SEED, 250_000, MAX_SAMPLE_SIZE)
+    confidence = exact_tail(250_000, MAX_SAMPLE_SIZE, 260, MAX_CATCH)
+    check(keeper, auditor, 250_000, 260, positions, confidence)
 
     # Drawing a whole log takes the most hashes, since the last few positions are rarely hit.
     check(keeper, auditor, MAX_SAMPLE_SIZE, MAX_CATCH, list(range(MAX_SAMPLE_SIZE)), 1)
