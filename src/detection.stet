@@ -3,6 +3,9 @@
 //
 // It follows the sample one draw at a time, in whole numbers. A draw can only add to a chance, so
 // rounding can't make a larger sample look worse, as it could in a sum of floats.
+// hypergeometric.stet proves that this gives the same answer as the textbook's formula.
+part hypergeometric
+
 import ./sizes { Catch, LogSize, SampleSize, Tampered }
 
 pub type Confidence = Decimal(9)
