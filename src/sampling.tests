@@ -10,6 +10,13 @@ test "a seed and a log size always give the same sample" {
   expect draw("2027-Q1", max_log_size, 2) == [1144616071228658, 2600656335297315]
 }
 
+// On a log of this size one hash in 2,049 is skipped, and this seed's second is one of those.
+test "a draw goes on with the next counter after a hash that it skips" {
+  (seed, log_size) = ("skip 1756", 9_002_803_354_665_472)
+  expect position_for(hash_at(key_from(seed), log_size, 1), log_size) is none
+  expect draw(seed, log_size, 3) == [203347068966167, 6613222438469858, 8271213263027386]
+}
+
 test "a log that's no larger than the request is checked in full" {
   expect draw("seed", 0, 5) == []
   expect draw("seed", 1, 5) == [0]
