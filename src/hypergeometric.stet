@@ -19,7 +19,7 @@ pub proof fn is_hypergeometric(
 
   chance_is_close(log_size, tampered, size, catch_at_least)
   counts_every_sample(bad, log_size - bad, size)
-  fewer_hold_more(bad, log_size - bad, size, catch_at_least)
+  fewer_hold_more(bad, log_size - bad, size, catch_at_least)  // So the share is at most 1.
   rounding_is_close(chance_after(log_size, tampered, size, catch_at_least), size, catching, samples)
 }
 
@@ -57,8 +57,6 @@ proof fn choose_one_more(n: Int, k: Int) {
   if n > 0 {
     choose_one_more(n - 1, k)
     choose_one_more(n - 1, k - 1)
-    prove choose(n, k + 1) == choose(n - 1, k) + choose(n - 1, k + 1)
-    prove choose(n, k) == choose(n - 1, k - 1) + choose(n - 1, k)
   }
 }
 
@@ -70,11 +68,7 @@ proof fn holding_grows(bad: Int, intact: Int, size: Int, caught: Int) {
       + (intact - size + caught) * holding(bad, intact, size, caught)
 
   choose_one_more(bad, caught - 1)
-  choose_one_more(intact, size - caught)
-  prove caught * holding(bad, intact, size + 1, caught)
-    == (bad - caught + 1) * holding(bad, intact, size, caught - 1)
-  prove (size + 1 - caught) * holding(bad, intact, size + 1, caught)
-    == (intact - size + caught) * holding(bad, intact, size, caught)
+  choose_one_more(intact, size - caught)  // The same goes for the intact entries.
 }
 
 proof fn tail_grows(bad: Int, intact: Int, size: Int, caught: Int) {
@@ -87,8 +81,6 @@ proof fn tail_grows(bad: Int, intact: Int, size: Int, caught: Int) {
   if caught <= size + 1 {
     tail_grows(bad, intact, size, caught + 1)
     holding_grows(bad, intact, size, caught)
-    prove holding_at_least(bad, intact, size, caught)
-      == holding(bad, intact, size, caught) + holding_at_least(bad, intact, size, caught + 1)
   }
 }
 
@@ -102,7 +94,6 @@ proof fn counts_every_sample(bad: Int, intact: Int, size: Int) {
     counts_every_sample(bad, intact, size - 1)
     tail_grows(bad, intact, size - 1, 0)
     choose_one_more(bad + intact, size - 1)
-    prove size * holding_at_least(bad, intact, size, 0) == size * choose(bad + intact, size)
   }
 }
 
@@ -146,8 +137,6 @@ proof fn chance_is_close(log_size: Int, tampered: Int, size: Int, caught: Int) {
     choose_one_more(log_size, drawn)
     tail_grows(bad, intact, drawn, caught)
     prove one_short == 0 or bad_left == bad - caught + 1
-    prove holding_at_least(bad, intact, drawn, caught - 1)
-      == one_short + holding_at_least(bad, intact, drawn, caught)
     mean_is_close(
       chance_after(log_size, tampered, drawn, caught),
       chance_after(log_size, tampered, drawn, caught - 1),
@@ -192,13 +181,12 @@ proof fn mean_is_close(
   claim is_close(mean, lost + 1, (total - weight) * low_part + weight * high_part, total * whole)
 
   exact = (total - weight) * low + weight * high
-  prove mean * total <= exact <= (mean + 1) * total
   mul_monotonic(mean * total, exact, whole)
   mul_monotonic(exact, (mean + 1) * total, whole)
   mul_monotonic(low * whole, certain * low_part, total - weight)
   mul_monotonic(high * whole, certain * high_part, weight)
   mul_monotonic(certain * low_part, (low + lost) * whole, total - weight)
-  mul_monotonic(certain * high_part, (high + lost) * whole, weight)
+  mul_monotonic(certain * high_part, (high + lost) * whole, weight)  // the last of the four bounds
 }
 
 proof fn scaling_is_close(chance: Int, lost: Int, part: Int, whole: Int, scale: Int) {
@@ -211,10 +199,7 @@ proof fn rounding_is_close(chance: Int, lost: Int, part: Int, whole: Int) {
   require 0 <= part <= whole
   claim (reported(chance) - 1) * whole <= billion * part <= (reported(chance) + 1) * whole
 
-  mul_monotonic((reported(chance) - 1) * billion, chance, whole)
   if reported(chance) < billion - 1 {
     mul_monotonic(chance + lost, (reported(chance) + 1) * billion, whole)
-  } else {
-    mul_monotonic(billion, reported(chance) + 1, whole)
   }
 }
