@@ -11,21 +11,22 @@
 3. The same seed and log size always give the same sample, on any machine and in any later release.
 4. The confidence lies between zero and one, and a larger sample from the same log never reports a lower one.
 5. A run stores one sample, even if the server crashes, and a stored sample never changes.
-6. A log's keeper can't see a seed or a sample, which would tell them where tampering is safe.
+6. A log's keeper can't see a seed or a sample, and no reply to them depends on one, since that would tell them where tampering is safe.
 7. A log's size never goes down, and only its keeper reports it.
+8. A stored sample's positions and confidence are the ones that its audit's plan gives for its log size, and that plan never changes.
 
 ## Other rules
 - An audit's first run is at once, and the rest are whole periods after it.
 - After an outage, an audit runs once and skips the other times that it missed, since the log's size at those times isn't known. A sample's `due_at` and `drawn_at` show the gap.
 - A run that fails is tried again until it works, with the log's size at that time.
-- A run uses the last reported size, however old. The sample's `log_reported_at` says how old.
+- A run uses the last reported size, however old. The sample's `log_reported_at` says how old. A report of the same size counts as a new one.
 - An empty log gets an empty sample, with a confidence of 0.
 - If `tampered` is more than the log's size, the whole log counts as tampered with.
 - An audit is refused if `catch_at_least` is more than its `tampered` or its `sample_size`. `GET /confidence` answers 0 for that.
 - For one seed and log size, a larger sample includes a smaller one. Two logs of the same size get the same sample from one seed.
 - An audit can't be edited, restarted or deleted. If it's stopped during a draw, that sample isn't stored.
-- Every auditor sees every audit and its seed, so an auditor or staff can't add a log.
+- Every auditor sees every audit and its seed, so an auditor or staff can't add a log, and an account that keeps one can't be given either role.
 - An audit goes on running if its auditor's token is replaced, since it's the team's.
-- A report of a smaller size gets 409. To correct one that was too large, add a new log.
+- A report of a smaller size gets 409. To correct one that was too large, add a new log, since a log can't be deleted.
 - One keeper can't have two logs with the same name.
 - In a checklist, a position of more than 11 digits has a `'` before it, so that a spreadsheet won't round it.

@@ -62,16 +62,29 @@ test/largest.py has this in Python.
 
 ## What's proved, and what's only tested
 **Proved,** for every input that the limits allow:
-- A draw never holds a position twice, all of its positions lie within the log, and its size is the smaller of the requested size and the log's.
+- A draw never holds a position twice, all of its positions lie within the log, and its size is the smaller of the requested size and the log's. That it ends is only tested.
+- The confidence is within a billionth of the hypergeometric tail, as the textbook's formula gives it.
 - The confidence lies between 0 and 1, and a larger sample from the same log never has a lower one, for the same `tampered` and `catch_at_least`. It's 1 exactly when the sample can't miss, and 0 when it can't catch enough.
-- The time that's worked out for the next run is the first on the audit's schedule after this one began.
+- The sample that a run sends to the database has the draw and the confidence that its audit's seed and numbers give, for the log size that's stored with it. The proof starts from the audit and the log that the run holds. That it read the right ones, and that auditors are shown what was stored, is only tested.
+- The time that's worked out for the next run is the first on the audit's schedule after this one began, until the year 10000.
 
-**Checked by the compiler:** a draw depends on nothing but the seed and the two sizes.
+**Checked by the compiler:**
+- A draw depends on nothing but the seed and the two sizes.
+- Only the function that's proved above uses the job's right to write samples.
+- The tables of audits and samples can only be queried by the job, or with an `Auditor` in hand. That a keeper is never admitted as one is checked on each request, and tested.
 
-**Checked by the database at each write:** a stored sample is never changed or deleted, its positions lie within the log, no run has two samples, and a log's size never goes down.
+**Checked by the database at each write,** whichever program makes it:
+- A new sample's positions rise, so none is repeated, and they lie within its log size, which is no more than its log has reached. There are as many as its audit asks for, or as the log has if that's fewer.
+- A new sample's confidence is between 0 and 1. It's 1 exactly when the sample can't miss, and 0 when it can't catch enough.
+- A stored sample is never changed or deleted, and no run has two.
+- An audit's plan never changes, a stopped audit stays stopped, and no audit or log is deleted.
+- A log's size never goes down, and its keeper never has a role that sees seeds.
+
+The database can't tell whether the positions are the seed's, which is what confirming a sample does, or whether a confidence between 0 and 1 is the right one. It doesn't check again the samples that were stored before a rule was added, and the tables' owner can drop any rule.
 
 **Only tested:**
 - That a draw follows the recipe above, favors no sample, and ends. The slowest, of a whole log of 100,000, takes about 1.2 million hashes.
-- That the confidence is the hypergeometric one. It's compared with the textbook's formula in exact arithmetic.
-- That runs happen on time and survive crashes and races, and that what's drawn is what's stored, shown and downloaded.
+- That runs happen on time, use their own log's last report, and survive crashes and races.
+- That what's stored is what's shown, downloaded and confirmed, and that pages of samples are newest first.
+- That no reply to a keeper depends on a seed or a sample. One scene is played with two different audits, and the keeper's replies from every route are compared. How long a reply takes isn't compared.
 - Who may see and do what.
