@@ -116,13 +116,25 @@ pub Migrations is db.Schema {
       "sample",
       "new.size = (select least(sample_size, new.log_size) from audit where id = new.audit_id)",
     ),
-    db_rules.on_insert(
+
+    // As a step of db_rules, this join would have all writers of audits and logs take turns. They
+    // needn't, since a log only grows.
+    db.step(
       "sample_is_within_log",
-      "sample",
       """
-        new.log_size <= (
-          select log.size from audit join log on log.id = audit.log_id
-          where audit.id = new.audit_id)
+        create function check_sample_is_within_log() returns trigger
+        language plpgsql set search_path from current as $$
+        begin
+          if not exists (
+            select from audit join log on log.id = audit.log_id
+            where audit.id = new.audit_id and log.size >= new.log_size
+          ) then
+            raise check_violation using constraint = 'sample_is_within_log';
+          end if;
+          return null;
+        end $$;
+        create trigger sample_is_within_log after insert on sample
+          for each row execute function check_sample_is_within_log()
         """,
     ),
 
