@@ -84,6 +84,22 @@ test "only staff hand out tokens, and a new token ends the last one" {
   })
 }
 
+test "a token that's replaced while its request is arriving can't get itself a new one" {
+  with_server(() => {
+    thief = add_account("sam", :staff)
+    (late, replaced) = tasks.all(
+      () => thief.with_slow_body(1s).post("/accounts/2/token", "\{\}"),
+      () => {
+        wait(200ms)
+        admin().post("/accounts/2/token", "")
+      },
+    )
+
+    expect late.status() == 401
+    expect with_token("sam", replaced.text_at("token")).get("/audits").status() == 200
+  })
+}
+
 // ## Logs
 
 test "a log needs a size in range, and a name that its keeper hasn't used" {
