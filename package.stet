@@ -9,3 +9,6 @@ limits src/main.stet
   only src/access may use server/tables
   only src/runs may use src/access.logs_for_job, src/access.running_audits_for_job, src/access.samples_for_job
   nobody may use db.unchecked
+
+  // These callers are only checked as a request begins. Those in src/access check its token again.
+  nobody may use http.SignedIn.admit, http.Staff.admit, http.MaybeStaff.admit

@@ -7,7 +7,8 @@ import time
 import server/access_test { Customer }
 import server/db { Schema }
 import server/scenarios {
-  Reply, TestClient, anonymous, as_user, becomes_true, kill, move_clock, start, wait,
+  Reply, TestClient, anonymous, as_user, becomes_true, fill_in_path, kill, move_clock,
+  served_routes, start, wait,
 }
 import server/test_db
 import server/two_worlds
@@ -84,19 +85,38 @@ test "only staff hand out tokens, and a new token ends the last one" {
   })
 }
 
+// Replaces the token of account 2, which is the caller's, while their request is still arriving.
+// Returns the reply to that request, and a client with the new token.
+fn call_as_token_ends(caller: TestClient, method: Str, path: Str) -> (Reply, TestClient) {
+  (late, replaced) = tasks.all(
+    () => caller.with_slow_body(1s).call(method, path, "\{\}"),
+    () => {
+      wait(200ms)
+      admin().post("/accounts/2/token", "")
+    },
+  )
+
+  (late, with_token("owner", replaced.text_at("token")))
+}
+
 test "a token that's replaced while its request is arriving can't get itself a new one" {
   with_server(() => {
-    thief = add_account("sam", :staff)
-    (late, replaced) = tasks.all(
-      () => thief.with_slow_body(1s).post("/accounts/2/token", "\{\}"),
-      () => {
-        wait(200ms)
-        admin().post("/accounts/2/token", "")
-      },
-    )
+    (late, owner) = call_as_token_ends(add_account("sam", :staff), "POST", "/accounts/2/token")
+    expect late.status() == 401 and owner.get("/audits").status() == 200
+  })
+}
 
-    expect late.status() == 401
-    expect with_token("sam", replaced.text_at("token")).get("/audits").status() == 200
+// This finds each route by itself. Staff are never refused for their role, which would come first.
+test "every route refuses a token that was replaced while its request was arriving" {
+  with_server(() => {
+    var sam = add_account("sam", :staff), not_refused = List<Text>()
+    for (method, pattern) in served_routes() {
+      (late, owner) = call_as_token_ends(sam, method, fill_in_path(pattern, ["1"])[0])
+      if late.status() != 401 { not_refused.push("{method} {pattern}") }
+      sam = owner
+    }
+
+    expect not_refused == ["GET /healthz"]
   })
 }
 
