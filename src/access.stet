@@ -6,7 +6,8 @@ import json { Json }
 import keys
 import sql { Row }
 import server/auth
-import server/http { SignedIn, Staff }
+import server/db { Tx }
+import server/http { SignedIn }
 import server/row_ids
 import server/tables
 import server/verbs
@@ -21,40 +22,76 @@ pub Role is Row
 
 const auditor_rank = Int(Role.auditor)
 
-// An auditor, or staff.
-pub check Auditor { pub readonly caller: SignedIn<Text> }
-
-pub Auditor is verbs.Caller<Text> {
-  checks = ["auditor"]
-  role = auditor_rank
-  fn admit(take by: SignedIn<Text>, _given: (), edit _tx: verbs.NoDatabase) -> Auditor {
-    Auditor { caller: by }
-  }
-}
-
 // The first migration adds this account, which is staff.
-const admin_id: Str = "1"
+const admin_id = 1
+
+// Whose token a request came with. The admin's token is a setting, so it has no hash. Every other
+// is stored, as its hash.
+pub type Bearer { account_id: Int, token_hash: [u8; 32]? }
+
+fn Bearer.id_text(self) -> Text { "{@account_id}" }
 
 data TokenOwner is Row { id: Int, role: Role }
 
-// The admin's token is a setting. Every other is stored, as its hash.
-pub fn sign_in(request: http.SignInRequest, admin_token: keys.Key) -> auth.SignIn<Text> {
+pub fn sign_in(request: http.SignInRequest, admin_token: keys.Key) -> auth.SignIn<Bearer> {
   proof = auth.verify_key("ADMIN_TOKEN", request.bearer(), admin_token) catch e {
     return auth.key_unavailable(e)
   }
 
   if proof is not none {
-    return auth.by_proof_lookup(proof, _ => :found(copy admin_id, Int(Role.staff)))
+    admin = Bearer { account_id: admin_id, token_hash: none }
+    return auth.by_proof_lookup_with_id(proof, _ => :found(admin, Int(Role.staff)), Bearer.id_text)
   }
 
-  auth.by_hash(request.bearer(), hash => {
-    owner = Accounts.whole().find_by_token<TokenOwner>("token_hash", hash) else return :unknown
-    :found("{owner.id}", Int(owner.role))
-  })
+  auth.by_hash_with_id(request.bearer(), find_bearer, Bearer.id_text)
 }
 
-pub fn account_id(caller: SignedIn<Text>) -> Int {
-  caller.id.to_int() else panic("sign_in only gives out numeric ids")
+fn find_bearer(take token_hash: [u8; 32]) -> auth.LookupResult<Bearer> {
+  owner = Accounts.whole().find_by_token<TokenOwner>("token_hash", token_hash) else return :unknown
+  :found(Bearer { account_id: owner.id, token_hash }, Int(owner.role))
+}
+
+// Anyone who has an account.
+pub check User { caller: SignedIn<Bearer> }
+
+pub User is verbs.Caller<Bearer> {
+  checks = ["current token"]
+
+  // A token may have been replaced since `sign_in` found it. A change runs this in its own
+  // transaction, so it either comes before the replacement or is refused.
+  fn admit(take by: SignedIn<Bearer>, _given: (), edit tx: Tx) -> User {
+    if by.id.token_hash is some(hash) {
+      own = Accounts.readable(by.owner())
+      if tx.one<Int>("select id from {own} where token_hash = {hash}") is none {
+        fail error.new(401, "This token has been replaced.", code: "token_replaced")
+      }
+    }
+
+    User { caller: by }
+  }
+}
+
+pub fn User.account_id(self) -> Int { @caller.id.account_id }
+
+// An auditor, or staff.
+pub check Auditor { pub readonly user: User }
+
+pub Auditor is verbs.Caller<Bearer> {
+  checks = ["current token", "auditor"]
+  role = auditor_rank
+  fn admit(take by: SignedIn<Bearer>, _given: (), edit tx: Tx) -> Auditor {
+    Auditor { user: User.admit(by, (), edit tx) }
+  }
+}
+
+pub check Staff { caller: http.Staff<Bearer> }
+
+pub Staff is verbs.Caller<Bearer> {
+  checks = ["current token", "staff"]
+  fn admit(take by: http.Staff<Bearer>, _given: (), edit tx: Tx) -> Staff {
+    _ = User.admit(http.caller_of_staff(by), (), edit tx)
+    Staff { caller: by }
+  }
 }
 
 // ## Tables
@@ -66,8 +103,8 @@ Accounts is tables.OfMember {
   member_column = "id"
 }
 
-pub fn accounts_for_staff(staff: Staff<Text>) -> sql.Writable<Accounts, sql.Everyone> {
-  Accounts.whole().for_staff(staff)
+pub fn accounts_for_staff(staff: Staff) -> sql.Writable<Accounts, sql.Everyone> {
+  Accounts.whole().for_staff(staff.caller)
 }
 
 pub type Logs {}
@@ -84,19 +121,19 @@ pub Logs is row_ids.Table {
 
 fn all_logs() -> sql.Writable<Logs, sql.Everyone> { Logs.rows() }
 
-pub fn own_logs(keeper: SignedIn<Text>) -> sql.Writable<Logs, sql.Everyone> {
-  all_logs().restrict_to("keeper_id = {account_id(keeper)}")
+pub fn own_logs(keeper: User) -> sql.Writable<Logs, sql.Everyone> {
+  all_logs().restrict_to("keeper_id = {keeper.account_id()}")
 }
 
 // Every auditor sees every seed, so none of them may keep a log.
-pub fn logs_to_add_to(caller: SignedIn<Text>) -> sql.Writable<Logs, sql.Everyone> {
-  if caller.role != Int(Role.keeper) { fail error.forbidden() }
-  own_logs(caller)
+pub fn logs_to_add_to(user: User) -> sql.Writable<Logs, sql.Everyone> {
+  if user.caller.role != Int(Role.keeper) { fail error.forbidden() }
+  own_logs(user)
 }
 
 // Auditors see every log, and a keeper only their own.
-pub fn visible_logs(caller: SignedIn<Text>) -> sql.Rows<Logs> {
-  if caller.role >= auditor_rank { all_logs().read_only() } else { own_logs(caller).read_only() }
+pub fn visible_logs(user: User) -> sql.Rows<Logs> {
+  if user.caller.role >= auditor_rank { all_logs().read_only() } else { own_logs(user).read_only() }
 }
 
 pub type Audits {}
@@ -119,8 +156,8 @@ pub fn audits(_: Auditor) -> sql.Rows<Audits> { Audits.rows().read_only() }
 
 // An auditor manages their own audits, and staff manage anyone's.
 pub fn managed_audits(auditor: Auditor) -> sql.Writable<Audits, sql.Everyone> {
-  if auditor.caller.role >= Int(Role.staff) { return Audits.rows() }
-  Audits.rows().restrict_to("auditor_id = {account_id(auditor.caller)}")
+  if auditor.user.caller.role >= Int(Role.staff) { return Audits.rows() }
+  Audits.rows().restrict_to("auditor_id = {auditor.user.account_id()}")
 }
 
 pub type Samples {}

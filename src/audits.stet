@@ -8,12 +8,12 @@ import server/owned
 import server/row
 import server/row_ids { Id }
 import server/verbs { Verbs }
-import ./access { Auditor, Audits }
+import ./access { Auditor, Audits, Bearer }
 import ./logs { KeptLog }
 import ./sampling { Seed }
 import ./sizes { Catch, PeriodSeconds, RequestedSize, Tampered }
 
-pub fn add_routes(edit router: http.Router<Text>) {
+pub fn add_routes(edit router: http.Router<Bearer>) {
   router.change("POST /audits", register)
   router.read("GET /audits", list_audits)
   router.read("GET /audits/:id", show_audit)
@@ -51,11 +51,11 @@ fn register(auditor: Auditor, edit tx: Tx, new: NewAudit) -> Created<Audit> {
     fail error.bad_request("catch_at_least can't be more than tampered or sample_size.")
   }
 
-  _ = error.found(tx.find<KeptLog>(access.visible_logs(auditor.caller), new.log_id))
+  _ = error.found(tx.find<KeptLog>(access.visible_logs(auditor.user), new.log_id))
   Created(row.required(tx.execute_one<Audit>("""
     insert into {access.managed_audits(auditor)}
       (log_id, auditor_id, seed, sample_size, period_seconds, tampered, catch_at_least, next_run_at)
-    values ({new.log_id}, {access.account_id(auditor.caller)}, {new.seed}, {new.sample_size},
+    values ({new.log_id}, {auditor.user.account_id()}, {new.seed}, {new.sample_size},
       {new.period_seconds}, {new.tampered}, {new.catch_at_least}, now())
     returning *
     """)))

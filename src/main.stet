@@ -9,7 +9,7 @@ import server/config
 import server/db { Db, Tx }
 import server/http
 import server/tables
-import ./access { Role }
+import ./access { Bearer, Role }
 import ./accounts
 import ./audits
 import ./database
@@ -33,7 +33,7 @@ claim never uses tables.Shared.rows except [
 
 claim never uses tables.Shared.whole except [access.Logs.column, access.Audits.column]
 
-fn add_routes(edit router: http.Router<Text>) {
+fn add_routes(edit router: http.Router<Bearer>) {
   accounts.add_routes(edit router)
   logs.add_routes(edit router)
   audits.add_routes(edit router)

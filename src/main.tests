@@ -106,6 +106,19 @@ test "a token that's replaced while its request is arriving can't get itself a n
   })
 }
 
+test "a token can't outlast its replacement by racing it" {
+  admins_turn = each(0..3)
+  with_server(() => {
+    thief = add_account("sam", :staff)
+    replies = tasks.map_index(3, turn => {
+      caller = if turn == admins_turn { admin() } else { thief }
+      caller.post("/accounts/2/token", "")
+    })
+
+    expect with_token("owner", replies[admins_turn].text_at("token")).get("/audits").status() == 200
+  })
+}
+
 // This finds each route by itself. Staff are never refused for their role, which would come first.
 test "every route refuses a token that was replaced while its request was arriving" {
   with_server(() => {

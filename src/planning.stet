@@ -2,12 +2,12 @@
 import json { Json }
 import server/http { Request }
 import server/verbs { Verbs }
-import ./access { Auditor }
+import ./access { Auditor, Bearer }
 import ./detection { Confidence }
 import ./sampling { Seed }
 import ./sizes { Catch, LogSize, RequestedSize, Tampered }
 
-pub fn add_routes(edit router: http.Router<Text>) {
+pub fn add_routes(edit router: http.Router<Bearer>) {
   // It's a POST to keep the seed out of the URL, which proxies log.
   router.read("POST /redraw", redraw)
   router.read("GET /confidence", estimate)

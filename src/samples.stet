@@ -9,13 +9,13 @@ import server/http { Request }
 import server/owned
 import server/sheets
 import server/verbs { Verbs }
-import ./access { Auditor }
+import ./access { Auditor, Bearer }
 import ./audits { Audit }
 import ./detection { Confidence }
 import ./sampling { Seed }
 import ./sizes { LogSize, SampleSize }
 
-pub fn add_routes(edit router: http.Router<Text>) {
+pub fn add_routes(edit router: http.Router<Bearer>) {
   router.query("GET /audits/:id/samples", list_samples)
   router.read("GET /audits/:id/samples/:run", show_sample)
   router.read("GET /audits/:id/samples/:run/checklist.csv", download_checklist)
