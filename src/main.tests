@@ -133,6 +133,21 @@ test "every route refuses a token that was replaced while its request was arrivi
   })
 }
 
+test "the admin's token isn't said to be replaced, since it would go on working" {
+  with_server(() => {
+    expect admin().post("/accounts/1/token", "").status() == 409
+    expect admin().get("/audits").status() == 200
+  })
+}
+
+test "a token that an earlier release stored for the admin no longer works" {
+  old_token: Sql = "update account set token_hash = sha256('an old token') where id = 1"
+  test_db.run(main, database.Migrations.steps[..first_release], inserts: [old_token], () => {
+    expect with_token("thief", "an old token").get("/audits").status() == 401
+    expect admin().get("/audits").status() == 200
+  })
+}
+
 // ## Logs
 
 test "a log needs a size in range, and a name that its keeper hasn't used" {
