@@ -148,6 +148,27 @@ test "a token that an earlier release stored for the admin no longer works" {
   })
 }
 
+type AccountIndex = Int where 0 <= it < 4
+type Replacements = List<(AccountIndex, AccountIndex)> where it.size <= 6
+
+// In each step, one account asks for a new token for another, or for itself.
+test "an account's only working token is the last that it was given" (steps: Replacements) {
+  with_server(() => {
+    var current = [admin()] + Role.all.map(role => add_account(role.name, role))
+    var ended = List<TestClient>()
+    for (asker, account) in steps {
+      reply = current[asker].post("/accounts/{account + 1}/token", "")
+      if reply.status() == 201 {
+        given = with_token("account {account + 1}", reply.text_at("token"))
+        ended.push(replace(edit current[account], given))
+      }
+
+      for client in current { expect client.get("/logs").status() == 200 }
+      for client in ended { expect client.get("/logs").status() == 401 }
+    }
+  })
+}
+
 // ## Logs
 
 test "a log needs a size in range, and a name that its keeper hasn't used" {
