@@ -14,7 +14,7 @@
 6. A log's keeper can't see a seed or a sample, and no reply to them depends on one, since that would tell them where tampering is safe.
 7. A log's size never goes down, and only its keeper reports it.
 8. A stored sample's positions and confidence are the ones that its audit's plan gives for its log size, and that plan never changes.
-9. A token that has been replaced can do nothing more, even by a request that had already begun to arrive.
+9. An account has at most one working token. One that has been replaced can do nothing more, even by a request that had already begun to arrive.
 
 ## Other rules
 - An audit's first run is at once, and the rest are whole periods after it.

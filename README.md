@@ -30,7 +30,7 @@ For a real audit, use a random seed. Anyone who guesses it knows which entries w
 | Route | Who | What it takes or gives |
 |-|-|-|
 | `POST /accounts` | staff | `name`, and a `role` of `keeper`, `auditor` or `staff`. Staff can do all that an auditor can |
-| `POST /accounts/:id/token` | staff | A new token, which ends the last one |
+| `POST /accounts/:id/token` | staff | A new token, which ends the last one. Account 1 is the admin's and gets 409, so to replace that token, change ADMIN_TOKEN and restart every copy |
 | `POST /logs` | a keeper | `name`, `size` |
 | `PUT /logs/:id/size` | its keeper | `size` |
 | `GET /logs`, `GET /logs/:id` | its keeper, auditors | The last size reported, and when |

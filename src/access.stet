@@ -23,7 +23,7 @@ pub Role is Row
 const auditor_rank = Int(Role.auditor)
 
 // The first migration adds this account, which is staff.
-const admin_id = 1
+pub const admin_id = 1
 
 // Whose token a request came with. The admin's token is a setting, so it has no hash. Every other
 // is stored, as its hash.

@@ -157,5 +157,15 @@ pub Migrations is db.Schema {
       "log",
       "(select role from account where id = log.keeper_id) = 'keeper'",
     ),
+
+    // A stored token would outlast a change of ADMIN_TOKEN.
+    db.step(
+      "admin_has_no_stored_token",
+      """
+        alter table account
+          add constraint admin_has_no_stored_token check (id <> 1 or token_hash is null) not valid;
+        update account set token_hash = null where id = 1
+        """,
+    ),
   ]
 }

@@ -740,6 +740,12 @@ test "the database itself keeps anyone who can see seeds from keeping a log" {
   })
 }
 
+test "the database itself refuses a stored token for the admin" {
+  with_server(() => {
+    expect refusal("update account set token_hash = sha256('x')") == "admin_has_no_stored_token"
+  })
+}
+
 // Tries to add a sample to audit 1, and returns the rule that refused it.
 fn refusal_of_sample(log_size: Int, positions: Str, confidence: Confidence = 0.5) -> Text? {
   refusal("""
