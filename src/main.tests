@@ -704,6 +704,19 @@ test "the database itself keeps samples as they are, and logs from shrinking" {
   })
 }
 
+test "the database itself keeps a smaller log from taking an audited log's id" {
+  with_server(() => {
+    (kim, ann) = set_up_log(1000)
+    _ = (add_log(kim, 5, "refunds"), register(ann))
+    expect refusal("""
+      with moved as (update log set id = 3 where id = 1 returning id)
+      update log set id = 1 where id = 2 and exists (select from moved)
+      """)
+      == "log_keeps_its_id"
+    expect ann.get("/logs/1").int_at("size") == 1000
+  })
+}
+
 test "the database itself keeps an audit's plan as it is" {
   with_server(() => {
     (kim, ann) = set_up_log(1000)
