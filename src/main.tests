@@ -717,6 +717,60 @@ test "the database itself keeps a smaller log from taking an audited log's id" {
   })
 }
 
+// Each of these would put a table's second row in its first row's place: by an update, an upsert,
+// a delete with an insert, or a change of keys.
+fn swaps() -> List<sql.Statement> {
+  [
+    "update log set size = 5 where id = 1",
+    "insert into log values (1, 2, 'x', 5, now()) on conflict (id) do update set size = 5",
+    """
+      with gone as (delete from log where id = 1 returning id)
+      insert into log select id, 2, 'x', 5, now() from gone
+      """,
+    """
+      with moved as (update log set id = 3 where id = 1 returning id)
+      update log set id = 1 where id = 2 and exists (select from moved)
+      """,
+    "update audit set seed = 'other' where id = 1",
+    "insert into audit select * from audit on conflict (id) do update set seed = 'other'",
+    """
+      with gone as (delete from audit where id = 1 returning id)
+      insert into audit select id, 1, 3, 'other', 5, 600, 100, 1, 1, null from gone
+      """,
+    """
+      with moved as (update audit set id = 3 where id = 1 returning id)
+      update audit set id = 1 where id = 2 and exists (select from moved)
+      """,
+    "update sample set positions = (select positions from sample where audit_id = 2)",
+    """
+      insert into sample values (1, 1, now(), now(), 1000, now(), 0.5, array[1, 2, 3, 4, 5])
+      on conflict (audit_id, run) do update set positions = excluded.positions
+      """,
+    """
+      with gone as (delete from sample where audit_id = 1 returning run)
+      insert into sample select 1, run, now(), now(), 1000, now(), 0.5, array[1, 2, 3, 4, 5] from gone
+      """,
+    """
+      with moved as (update sample set run = 2 where audit_id = 1 returning run)
+      update sample set audit_id = 1 where audit_id = 2 and exists (select from moved)
+      """,
+  ]
+}
+
+test "no way of swapping rows changes a log, a plan or a sample that an auditor has seen" {
+  with_server(() => {
+    (kim, ann) = set_up_log(1000)
+    _ = (add_log(kim, 5, "refunds"), register(ann), register(ann, Plan { seed: "other" }))
+    wait(2s)
+    paths = ["/logs/1", "/audits/1", "/audits/1/samples/1"]
+    seen = paths.map(path => ann.get(path).body)
+    for swap in swaps() {
+      _ = refusal(swap)
+      expect paths.map(path => ann.get(path).body) == seen
+    }
+  })
+}
+
 test "the database itself keeps an audit's plan as it is" {
   with_server(() => {
     (kim, ann) = set_up_log(1000)
