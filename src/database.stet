@@ -167,5 +167,8 @@ pub Migrations is db.Schema {
         update account set token_hash = null where id = 1
         """,
     ),
+
+    // A foreign key also lets one statement renumber a row, and give another its id.
+    db_rules.on_update("log_keeps_its_id", "log", "new.id = old.id"),
   ]
 }
