@@ -7,7 +7,7 @@ import time
 import server/access_test { Customer }
 import server/db { Schema }
 import server/scenarios {
-  Reply, TestClient, anonymous, as_user, becomes_true, fill_in_path, kill, move_clock,
+  Reply, TestClient, anonymous, as_user, becomes_true, fill_in_path, kill, move_clock, run_command,
   served_routes, start, wait,
 }
 import server/test_db
@@ -145,6 +145,14 @@ test "a token that an earlier release stored for the admin no longer works" {
   test_db.run(main, database.Migrations.steps[..first_release], inserts: [old_token], () => {
     expect with_token("thief", "an old token").get("/audits").status() == 401
     expect admin().get("/audits").status() == 200
+  })
+}
+
+test "the server doesn't start with an admin's token that's empty or could be guessed" {
+  Keys.put("ADMIN_TOKEN", each("", "only 15 letters").bytes)
+  test_db.run(main, database.Migrations.steps, autostart: false, () => {
+    ended = run_command("")
+    expect ended.exit_code == 2 and ended.stderr.contains("ADMIN_TOKEN")
   })
 }
 
