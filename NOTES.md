@@ -2,14 +2,18 @@
 
 ## Open questions about the spec
 - **What is "caught at least a stated number of tampered entries"?** It may mean "found any, if that many were tampered with", or "found that many". An audit states both numbers, so either can be asked: `tampered` is how many entries are supposed to be bad, and `catch_at_least` is how many of those the sample has to hold. The second is 1 unless it's given.
-- **How does the service learn a log's size?** The spec doesn't say. Here the log's keeper reports it, and a run uses the last report. The service never sees the entries, so a keeper who reports too little hides the log's end from the audit.
-- **Should a log that hasn't grown get a new sample?** The spec says that the same seed and log size always give the same sample, so it doesn't. Such a run checks the same positions again, and its confidence doesn't add to the last one's.
+- **How does the service learn a log's size?** The spec doesn't say. Here the log's keeper reports it, and a run uses the last report. The service never sees the entries, so a keeper who reports too little hides the log's end from the audit, and raises its confidence. One who reports too much can't take it back.
+- **Should a log that hasn't grown get a new sample?** The spec says that the same seed and log size always give the same sample, so it doesn't. Such a run checks the same positions again, and its confidence doesn't add to the last one's. So a keeper who learns which entries were checked can hold the size still and safely tamper with the rest, while the confidence reads the same. Two logs of one size with one seed have the same weakness.
+- **Does "a larger sample from the same log" mean at the same size?** Here it does. As a log grows, the true chance of a catch falls, so a later run may have a larger sample and a lower confidence.
+- **Should staff be able to act as a keeper?** They can, since they're shown each token that they hand out, and they also see every seed. No route lists or disables accounts either, so any that a stolen staff token added have to be found in the database.
+- **Should there be a limit on what's stored?** There's none. The largest sample takes 1.4 MB, so one audit that draws it every minute adds 2 GB a day, and no sample can be deleted. A keeper can add any number of logs.
+- **Should `/healthz` fail while the database is down?** It answers 200, though every other route then answers 503. If it failed, an outage would take every copy out of a load balancer at once.
 
 ## Rules that must always hold
 1. A sample never holds the same position twice, and every position lies within the log.
 2. A sample's size is the smaller of the requested size and the log's size.
 3. The same seed and log size always give the same sample, on any machine and in any later release.
-4. The confidence lies between zero and one, and a larger sample from the same log never reports a lower one.
+4. The confidence lies between zero and one, and a larger sample from the same log, at the same size, never reports a lower one.
 5. A run stores one sample, even if the server crashes, and a stored sample never changes.
 6. A log's keeper can't see a seed or a sample, and no reply to them depends on one, since that would tell them where tampering is safe.
 7. A log's size never goes down, and only its keeper reports it.

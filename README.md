@@ -43,14 +43,16 @@ For a real audit, use a random seed. Anyone who guesses it knows which entries w
 | `POST /audits/:id/samples/:run/confirm` | auditors | Whether this `seed` and `log_size` give the stored positions |
 | `POST /redraw` | auditors | The positions for a `seed`, `log_size` and `sample_size` |
 | `GET /confidence` | auditors | The confidence for `?log_size=&sample_size=&tampered=`, and optionally `catch_at_least` |
-| `GET /healthz` | anyone | Whether it's ready |
+| `GET /healthz` | anyone | Whether the server is taking requests. It doesn't look at the database |
 
 A list has up to 100 `items`, and its `next` goes in `?after=`. To retry a write safely, send an `Idempotency-Key` header.
 
 A log has up to 2^53 − 1 entries, a sample 1 to 100,000 requested positions, and a seed 1 to 200 characters. A period is from a minute to ten years, and `catch_at_least` is from 1 to 100.
 
 ## The confidence
-Suppose that `tampered` of the log's entries have been changed, by someone who doesn't know the seed. The confidence is the chance that the sample holds at least `catch_at_least` of them, which is 1 unless you say otherwise. It's the upper tail of the hypergeometric distribution, to nine places. It's never rounded up to 1.
+Suppose that `tampered` of the log's entries have been changed, by someone who knows neither the seed nor the positions. The confidence is the chance that the sample holds at least `catch_at_least` of them, which is 1 unless you say otherwise. It's the upper tail of the hypergeometric distribution, to nine places. It's never rounded up to 1, but a chance of under half a billionth shows as 0.
+
+It's for the size that the keeper reported. So an audit's confidence can fall as its log grows, even while its samples get larger. With a `sample_size` of 100 and a `tampered` of 1, it's 1 for a log of 50 entries, and 0.1 once that log has 1,000.
 
 ## Redrawing a sample without the service
 1. The key is the first 16 bytes of the SHA-256 of the seed, in UTF-8.
@@ -64,7 +66,7 @@ test/largest.py has this in Python.
 **Proved,** for every input that the limits allow:
 - A draw never holds a position twice, all of its positions lie within the log, and its size is the smaller of the requested size and the log's. That it ends is only tested.
 - The confidence is within a billionth of the hypergeometric tail, as the textbook's formula gives it.
-- The confidence lies between 0 and 1, and a larger sample from the same log never has a lower one, for the same `tampered` and `catch_at_least`. It's 1 exactly when the sample can't miss, and 0 when it can't catch enough.
+- The confidence lies between 0 and 1, and a larger sample never has a lower one, for the same log size, `tampered` and `catch_at_least`. It's 1 exactly when the sample can't miss. If the sample can't catch enough, it's 0.
 - The sample that a run sends to the database has the draw and the confidence that its audit's seed and numbers give, for the log size that's stored with it. The proof starts from the audit and the log that the run holds. That it read the right ones, and that auditors are shown what was stored, is only tested.
 - The time that's worked out for the next run is the first on the audit's schedule after this one began, until the year 10000.
 
@@ -75,10 +77,11 @@ test/largest.py has this in Python.
 
 **Checked by the database at each write,** whichever program makes it:
 - A new sample's positions rise, so none is repeated, and they lie within its log size, which is no more than its log has reached. There are as many as its audit asks for, or as the log has if that's fewer.
-- A new sample's confidence is between 0 and 1. It's 1 exactly when the sample can't miss, and 0 when it can't catch enough.
+- A new sample's confidence is between 0 and 1. It's 1 exactly when the sample can't miss. If the sample can't catch enough, it's 0.
 - A stored sample is never changed or deleted, and no run has two.
 - An audit's plan never changes, a stopped audit stays stopped, and no audit or log is deleted.
-- A log's size never goes down, and its keeper never has a role that sees seeds.
+- A log's size never goes down, its id never changes, and its keeper never has a role that sees seeds.
+- The admin's account has no stored token, which would outlast a change of ADMIN_TOKEN.
 
 The database can't tell whether the positions are the seed's, which is what confirming a sample does, or whether a confidence between 0 and 1 is the right one. It doesn't check again the samples that were stored before a rule was added, and the tables' owner can drop any rule.
 
@@ -87,4 +90,4 @@ The database can't tell whether the positions are the seed's, which is what conf
 - That runs happen on time, use their own log's last report, and survive crashes and races.
 - That what's stored is what's shown, downloaded and confirmed, and that pages of samples are newest first.
 - That no reply to a keeper depends on a seed or a sample. One scene is played with two different audits, and the keeper's replies from every route are compared. How long a reply takes isn't compared.
-- Who may see and do what.
+- Who may see and do what, and that every route refuses a replaced token, even in a request that had begun to arrive.
