@@ -1,13 +1,7 @@
 # Notes
 
 ## Open questions about the spec
-- **What is "caught at least a stated number of tampered entries"?** It may mean "found any, if that many were tampered with", or "found that many". An audit states both numbers, so either can be asked: `tampered` is how many entries are supposed to be bad, and `catch_at_least` is how many of those the sample has to hold. The second is 1 unless it's given.
-- **How does the service learn a log's size?** The spec doesn't say. Here the log's keeper reports it, and a run uses the last report. The service never sees the entries, so a keeper who reports too little hides the log's end from the audit, and raises its confidence. One who reports too much can't take it back.
-- **Should a log that hasn't grown get a new sample?** The spec says that the same seed and log size always give the same sample, so it doesn't. Such a run checks the same positions again, and its confidence doesn't add to the last one's. So a keeper who learns which entries were checked can hold the size still and safely tamper with the rest, while the confidence reads the same. Two logs of one size with one seed have the same weakness.
-- **Does "a larger sample from the same log" mean at the same size?** Here it does. As a log grows, the true chance of a catch falls, so a later run may have a larger sample and a lower confidence.
-- **Should staff be able to act as a keeper?** They can, since they're shown each token that they hand out, and they also see every seed. No route lists or disables accounts either, so any that a stolen staff token added have to be found in the database.
-- **Should there be a limit on what's stored?** There's none. The largest sample takes 1.4 MB, so one audit that draws it every minute adds 2 GB a day, and no sample can be deleted. A keeper can add any number of logs.
-- **Should `/healthz` fail while the database is down?** It answers 200, though every other route then answers 503. If it failed, an outage would take every copy out of a load balancer at once.
+None.
 
 ## Rules that must always hold
 1. A sample never holds the same position twice, and every position lies within the log.
@@ -15,12 +9,24 @@
 3. The same seed and log size always give the same sample, on any machine and in any later release.
 4. The confidence lies between zero and one, and a larger sample from the same log, at the same size, never reports a lower one.
 5. A run stores one sample, even if the server crashes, and a stored sample never changes.
-6. A log's keeper can't see a seed or a sample, and no reply to them depends on one, since that would tell them where tampering is safe.
+6. A log's keeper can't see a seed or a sample, and no reply to them depends on one or on a finding, since that would tell them where tampering is safe.
 7. A log's size never goes down, and only its keeper reports it.
 8. A stored sample's positions and confidence are the ones that its audit's plan gives for its log size, and that plan never changes.
 9. An account has at most one working token. One that has been replaced can do nothing more, even by a request that had already begun to arrive.
+10. A finding is never changed or deleted.
+11. No account can clear its own `no`. A `no` only becomes a `yes` with notes that aren't blank, from an account that has never recorded `no` for that position in that run.
+12. A sample is `passed` only if every one of its positions has `yes` as its latest finding.
+13. A refused upload records nothing, and uploads that arrive together act as if one came first.
+14. No cell of a checklist runs as a formula, and uploading a current download unchanged records nothing.
 
 ## Other rules
+- "Caught at least a stated number" takes two numbers. `tampered` is how many entries are supposed to be bad, and `catch_at_least` is how many of those the sample has to hold, which is 1 unless it's given.
+- A log's size is what its keeper last reported. The service never sees the entries.
+- A log that hasn't grown gets the same sample again, and that run's confidence doesn't add to the last one's.
+- "A larger sample from the same log" means at the same size. As a log grows, a later run may have a larger sample and a lower confidence.
+- Staff are trusted. They see every seed and each token that they hand out, so they can act as a keeper or as any auditor. No route lists or disables accounts.
+- There's no limit on what's stored.
+- `/healthz` answers 200 while the database is down, so that an outage doesn't take every copy out of a load balancer at once.
 - An audit's first run is at once, and the rest are whole periods after it.
 - After an outage, an audit runs once and skips the other times that it missed, since the log's size at those times isn't known. A sample's `due_at` and `drawn_at` show the gap.
 - A run that fails is tried again until it works, with the log's size at that time.
@@ -35,3 +41,12 @@
 - A report of a smaller size gets 409. To correct one that was too large, add a new log, since a log can't be deleted.
 - One keeper can't have two logs with the same name.
 - In a checklist, a position of more than 11 digits has a `'` before it, so that a spreadsheet won't round it.
+- A finding belongs to one run, and a position's latest finding is the one that counts. A row that repeats it, or whose `intact` is blank, records nothing.
+- A sample with any latest `no` has `failed`, whatever `catch_at_least` is. An empty sample has `passed`.
+- An upload's rows are numbered as a spreadsheet shows them, with the header as row 1. So an empty row counts, unless it's above the header, and a line break inside a cell doesn't.
+- A row is wholly empty if none of its cells has anything in it, not even a space. Any other row needs exactly four cells of UTF-8 text with no NUL, and is checked even if its `intact` is blank.
+- An upload is read as CSV whatever its Content-Type says, since some systems label a .csv file as Excel's.
+- A download puts a `'` in a name or a note wherever a spreadsheet would run or convert it, as in `'=1+1` or `'007`. An upload takes such a `'` out, even one that was typed, before it counts the characters. Otherwise the text is kept exactly, with any spaces around it.
+- Any notes that aren't blank can clear a `no`, even the ones that it was recorded with.
+- A download shows the findings as they were when it began. If it's over 16 MiB, it has to be uploaded in parts.
+- An empty `?outcome=` filters nothing.
