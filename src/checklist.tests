@@ -1,0 +1,114 @@
+const heading: Str = "position (from zero),intact,checked by,notes"
+const sample: List<Int> = [0, 14, 359, 9_007_199_254_740_990]
+
+fn read_rows(rows: Str) -> List<Entry> { parse("{heading}\n{rows}", sample) }
+
+fn entry(row: Int, position: Int, intact: Bool, checked_by: CheckedBy, notes: Notes) -> Entry {
+  Entry { row, position, answer: Answer { intact, checked_by, notes } }
+}
+
+// Returns the number of the row that a file is refused for.
+fn row_at_fault(file: [u8]) -> Int? {
+  _ = parse(file, sample) catch e {
+    expect e.status == 400
+    return e.public_message().trim_prefix("In row ").cut(',').0.to_int()
+  }
+
+  none
+}
+
+test "a checklist is read however a spreadsheet saves it" {
+  (mark, quote, tick) = (each("", "\u{feff}"), each("", "\""), each("", "'"))
+  (ending, is_last_line_ended) = (each("\n", "\r\n"), each(true, false))
+  rows: List<List<Text>> = [
+    header,
+    ["{tick}9007199254740990", " No ", "Zoë", " a b "],
+    ["", "", "", ""],
+    [""],
+    ["{tick}14", " ", "Ann", "not yet"],
+    ["{tick}0", "YES", "", ""],
+  ]
+
+  lines = rows.map(cells => cells.map(cell => "{quote}{cell}{quote}").join(","))
+  file = "{mark}{lines.join(ending)}{if is_last_line_ended { ending } else { "" }}"
+  expect parse(file, sample)
+    == [entry(6, 0, true, "", ""), entry(2, 9_007_199_254_740_990, false, "Zoë", " a b ")]
+}
+
+test "a cell keeps its commas, quotes and line breaks, which don't count as rows" {
+  expect read_rows("14,no,\"Lee, A\",\"a \"\"b\"\"\r\n\nc\"\n359,yes,,")
+    == [entry(2, 14, false, "Lee, A", "a \"b\"\r\n\nc"), entry(3, 359, true, "", "")]
+}
+
+test "the header is row 1, and has to be the download's" {
+  expect read_rows("").is_empty()
+  expect parse("\u{feff}\r\n,,,\r\n{heading}\r\n14,yes,,", sample) == [entry(2, 14, true, "", "")]
+  for file in [
+    "",
+    "\n,,,\n",
+    "14,yes,Ann,",
+    "position,intact,checked by,notes",
+    "position (from zero),intact,notes,checked by",
+    "position (from zero);intact;checked by;notes",
+    "{heading},more",
+    "\"{heading}",
+  ] {
+    expect row_at_fault(file) == 1
+  }
+}
+
+test "a file is refused for its first row at fault, whatever follows that" {
+  faults: List<List<u8>> = [
+    "359,yes,Ann",
+    "359,yes,Ann,,",
+    " ",
+    "359,yes,A\"nn,",
+    "359,yes,\"Ann\"s,",
+    "359,yes,Ann,\"never closed",
+    "359,yes,A\rnn,",
+    "359,yes,Ann,\u{0}",
+    ",yes,Ann,",
+    "-0,yes,,",
+    "359.0,yes,,",
+    "''359,yes,,",
+    "18446744073709551615,yes,,",
+    "15,yes,,",
+    "15,,,",
+    "14,yes,,",
+    "'14,,,",
+    "359,maybe,,",
+    "359,y es,,",
+    "359,yes,{"é".repeat(101)},",
+    "359,,,{"é".repeat(1001)}",
+    "359,yes,,{"a".repeat(2 << 20)}",
+  ].map(row => copy row.bytes) + [concat(["359,yes,Zo", [0xeb], ","])]
+
+  for fault in faults {
+    start = concat(["{heading}\n14,,,\"two\nlines\"\n\n", fault])
+    expect row_at_fault(start) == 4
+    expect row_at_fault(concat([start, "\n16,maybe,,\n", [0xff]])) == 4
+  }
+}
+
+test "the limits count characters, and not the ' that a download adds" {
+  (name, notes) = ("={"🎲".repeat(99)}", "={"🎲".repeat(999)}")
+  expect read_rows("14,yes,'{name},'{notes}") == [entry(2, 14, true, name, notes)]
+}
+
+test "any bytes are read or refused, and give each of the sample's positions at most once" (
+  pieces: List<(u8, Bool)>,
+) {
+  words = ["14", "359", "0", ",", ",yes,", ",no,,\n", "\"", "\n", "\r\n", "'"]
+  var file = copy "{heading}\n".bytes
+  for (byte, is_raw) in pieces {
+    if is_raw { file.push(byte) } else { file.extend(words[Int(byte) % words.size]) }
+  }
+
+  if row_at_fault(file) is some(row) {
+    expect 2 <= row <= file.count(byte => byte == '\n') + 1
+    return
+  }
+
+  positions = parse(file, sample).map(found => found.position)
+  expect positions == sample.filter(position => positions.has(position))
+}
