@@ -165,6 +165,11 @@ Samples is tables.Shared { name = "sample" }
 
 pub fn samples(_: Auditor) -> sql.Rows<Samples> { Samples.rows().read_only() }
 
+pub type Tallies {}
+Tallies is tables.Shared { name = "tally" }
+
+pub fn tallies(_: Auditor) -> sql.Rows<Tallies> { Tallies.rows().read_only() }
+
 // ## Tables for the job
 // These have no caller, so package.stet lets only runs.stet use them.
 

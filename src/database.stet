@@ -170,5 +170,53 @@ pub Migrations is db.Schema {
 
     // A foreign key also lets one statement renumber a row, and give another its id.
     db_rules.on_update("log_keeps_its_id", "log", "new.id = old.id"),
+
+    // A sample never changes, so how it came out is in a row beside it. The database adds that row,
+    // even for a sample that an older build stores.
+    db.step(
+      "create_tally",
+      """
+        create table tally (
+          audit_id bigint not null,
+          run bigint not null,
+          size bigint not null,
+          findings bigint not null default 0,
+          checked bigint not null default 0,
+          not_intact bigint not null default 0,
+          outcome text not null generated always as (
+            case when not_intact > 0 then 'failed' when checked = size then 'passed' else 'open' end
+          ) stored,
+          primary key (audit_id, run));
+        create index tally_by_outcome on tally (audit_id, outcome, run);
+        create function begin_tally() returns trigger
+        language plpgsql set search_path from current as $$
+        begin
+          insert into tally (audit_id, run, size) values (new.audit_id, new.run, new.size);
+          return null;
+        end $$;
+        create trigger begin_tally after insert on sample
+          for each row execute function begin_tally()
+        """,
+    ),
+    db.step(
+      "tally_old_samples",
+      """
+        insert into tally (audit_id, run, size) select audit_id, run, size from sample
+        on conflict do nothing
+        """,
+    ),
+
+    // Only a trigger may write a tally.
+    db.step(
+      "tally_is_derived",
+      """
+        create function refuse_tally() returns trigger language plpgsql as $$
+        begin
+          raise check_violation using constraint = 'tally_is_derived';
+        end $$;
+        create trigger tally_is_derived before insert or update or delete or truncate on tally
+          for each statement when (pg_trigger_depth() = 0) execute function refuse_tally()
+        """,
+    ),
   ]
 }

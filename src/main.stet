@@ -28,6 +28,7 @@ claim never uses tables.Shared.rows except [
   access.audits,
   access.managed_audits,
   access.samples,
+  access.tallies,
   runs.run,
 ]
 

@@ -451,6 +451,68 @@ test "a position that a spreadsheet would round is marked as text" {
   })
 }
 
+// ## Outcomes
+
+// Returns `checked`, `not_intact` and `outcome` from a sample, or from the reply to an upload.
+fn tally_in(reply: Reply, at: Str = "") -> (Int, Int, Text) {
+  (reply.int_at("{at}checked"), reply.int_at("{at}not_intact"), reply.text_at("{at}outcome"))
+}
+
+// Returns an audit's `open_runs` and `failed_runs`.
+fn counts_in(reply: Reply, at: Str = "") -> (Int, Int) {
+  (reply.int_at("{at}open_runs"), reply.int_at("{at}failed_runs"))
+}
+
+test "a new sample is open unless it's empty, and its audit counts the open ones" {
+  with_server(() => {
+    (kim, ann) = set_up_log(0)
+    expect counts_in(register(ann)) == (0, 0)
+    wait_for_runs(ann, 1)
+    expect tally_in(ann.get("/audits/1/samples/1")) == (0, 0, "passed")
+    expect counts_in(ann.get("/audits/1")) == (0, 0)
+
+    _ = (report_size(kim, 1000), register(ann))
+    for runs in 2..=4 {
+      move_clock(10m)
+      wait_for_runs(ann, runs)
+    }
+
+    expect tally_in(ann.get("/audits/1/samples/2")) == (0, 0, "open")
+    expect tally_in(ann.get("/audits/1/samples"), "items.3.") == (0, 0, "passed")
+    expect counts_in(ann.get("/audits/1")) == (3, 0)
+    expect counts_in(ann.get("/audits"), "items.0.") == (3, 0)
+    expect counts_in(ann.post("/audits/1/stop", "")) == (3, 0)
+
+    expect pages_of_runs(ann, "outcome=open&limit=2&", () => {}) == [[4, 3], [2]]
+    expect pages_of_runs(ann, "outcome=passed&", () => {}) == [[1]]
+    expect pages_of_runs(ann, "outcome=failed&", () => {}) == [[]]
+    expect pages_of_runs(ann, "outcome=&", () => {}) == [[4, 3, 2, 1]]
+    expect ann.get("/audits/1/samples?outcome=bad").status() == 400
+  })
+}
+
+// Runs a scene on the first release's database. Its audit 1 has an empty run, and then the usual
+// one.
+fn with_old_samples(scene: fn()) {
+  old_rows: Sql = """
+    insert into account (name, role) values ('kim', 'keeper');
+    insert into log values (1, 2, 'payments', 1000, now());
+    insert into audit values (1, 1, 1, '2027-Q1', 5, 600, 100, 1, 2, null);
+    insert into sample values
+      (1, 1, now(), now(), 0, now(), 0, array[]::bigint[]),
+      (1, 2, now() + '10m', now(), 1000, now(), 0.410167818, array[14, 359, 417, 469, 677])
+    """
+  test_db.run(main, database.Migrations.steps[..first_release], inserts: [old_rows], scene)
+}
+
+test "samples that an earlier release stored have outcomes" {
+  with_old_samples(() => {
+    expect tally_in(admin().get("/audits/1/samples/1")) == (0, 0, "passed")
+    expect tally_in(admin().get("/audits/1/samples/2")) == (0, 0, "open")
+    expect counts_in(admin().get("/audits/1")) == (1, 0)
+  })
+}
+
 // ## Redrawing
 
 fn confirm(auditor: TestClient, seed: Str, log_size: Int, run: Int = 1) -> Reply {
@@ -872,6 +934,15 @@ test "the database itself refuses a confidence that the audit's numbers rule out
     // One position can't catch two.
     expect refusal_of_sample(1, `{0}`, 0.000000001) == "confidence_fits_plan"
     expect refusal_of_sample(1, `{0}`, 0) is none
+  })
+}
+
+test "the database itself refuses an outcome that's set by hand" {
+  with_old_samples(() => {
+    expect refusal("update tally set checked = size") == "tally_is_derived"
+    expect refusal("insert into tally values (1, 3, 0)") == "tally_is_derived"
+    expect refusal("delete from tally") == "tally_is_derived"
+    expect refusal("truncate tally") == "tally_is_derived"
   })
 }
 

@@ -22,6 +22,10 @@ pub fn add_routes(edit router: http.Router<Bearer>) {
   router.read("POST /audits/:id/samples/:run/confirm", confirm)
 }
 
+pub type Outcome = open | passed | failed
+pub Outcome is Json
+pub Outcome is Row
+
 data Summary is Json, Row {
   audit_id: Int,
   run: Int,
@@ -31,27 +35,39 @@ data Summary is Json, Row {
   log_reported_at: Moment,
   size: SampleSize,
   confidence: Confidence,
+  checked: SampleSize,
+  not_intact: SampleSize,
+  outcome: Outcome,
 }
 
 data Sample is Row { summary: Summary, positions: List<Int> }
 data ShownSample is Json { summary: format.Flat<Summary>, positions: List<Int> }
 
+fn samples_of(auditor: Auditor, audit_id: Int) -> sql.Rows<Sample> {
+  """
+    select sample.*, checked, not_intact, outcome
+    from {access.samples(auditor)} join {access.tallies(auditor)} using (audit_id, run)
+    where audit_id = {audit_id}
+    """
+}
+
+data Filter is http.Query { outcome: Outcome? }
+
 fn list_samples(
   auditor: Auditor,
   edit tx: Tx,
   id: Int,
+  filter: Filter,
   paging: owned.Wanted<100>,
 ) -> Page<Summary> {
   _ = error.found(tx.find<Audit>(access.audits(auditor), id))
-  tx.page<Summary>(access.samples(auditor).where("audit_id = {id}"), "run desc", paging.page())
+  var rows = samples_of(auditor, id)
+  if filter.outcome is some(outcome) { rows = rows.where("outcome = {outcome}") }
+  tx.page<Summary>(rows, "run desc", paging.page())
 }
 
 fn find_sample(auditor: Auditor, audit_id: Int, run: Int) -> Sample {
-  error.found(
-    db.one<Sample>(
-      "select * from {access.samples(auditor)} where audit_id = {audit_id} and run = {run}"
-    )
-  )
+  error.found(db.one<Sample>("select * from {samples_of(auditor, audit_id)} where run = {run}"))
 }
 
 fn show_sample(auditor: Auditor, id: Int, run: Int) -> ShownSample {
