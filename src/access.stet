@@ -170,6 +170,11 @@ Tallies is tables.Shared { name = "tally" }
 
 pub fn tallies(_: Auditor) -> sql.Rows<Tallies> { Tallies.rows().read_only() }
 
+pub type Findings {}
+Findings is tables.Shared { name = "finding" }
+
+pub fn findings(_: Auditor) -> sql.Rows<Findings> { Findings.rows().read_only() }
+
 // ## Tables for the job
 // These have no caller, so package.stet lets only runs.stet use them.
 

@@ -218,5 +218,75 @@ pub Migrations is db.Schema {
           for each statement when (pg_trigger_depth() = 0) execute function refuse_tally()
         """,
     ),
+
+    // A run's findings are numbered from 1 with no gaps. So two writers that overlap want the same
+    // number, and only one of them can commit.
+    //
+    // The trigger runs once for a statement, and not for each of its 100,000 rows. It counts the
+    // whole run again, in one pass with no join, which stale statistics can't make slow.
+    db.step(
+      "create_finding",
+      """
+        create table finding (
+          audit_id bigint not null,
+          run bigint not null,
+          number bigint not null check (number >= 1),
+          position bigint not null,
+          intact boolean not null,
+          checked_by text not null,
+          notes text not null,
+          recorded_at timestamptz not null,
+          account_id bigint not null references account,
+          account_name text not null,
+          primary key (audit_id, run, number));
+        create index finding_by_position on finding (audit_id, run, position, number);
+        create function tally_findings() returns trigger
+        language plpgsql set search_path from current as $$
+        declare
+          this record;
+          counted record;
+        begin
+          for this in select distinct audit_id, run from added loop
+            if exists (
+              select position from added where audit_id = this.audit_id and run = this.run
+              except
+              select unnest(positions) from sample where audit_id = this.audit_id and run = this.run
+            ) then
+              raise check_violation using constraint = 'finding_is_in_sample';
+            end if;
+
+            select count(*) as findings, max(number) as last_number,
+              count(*) filter (where is_latest) as checked,
+              count(*) filter (where is_latest and not intact) as not_intact,
+              bool_or(intact and not was_intact and has_said_no) as clears_own_no
+            into counted
+            from (
+              select number, intact,
+                lead(number) over history is null as is_latest,
+                lag(intact) over history as was_intact,
+                bool_or(not intact) over own_history as has_said_no
+              from finding where audit_id = this.audit_id and run = this.run
+              window history as (partition by position order by number),
+                own_history as (partition by position, account_id order by number)) findings;
+
+            if counted.last_number <> counted.findings then
+              raise check_violation using constraint = 'findings_have_no_gap';
+            end if;
+            if counted.clears_own_no then
+              raise check_violation using constraint = 'nobody_clears_own_no';
+            end if;
+
+            update tally set findings = counted.findings, checked = counted.checked,
+              not_intact = counted.not_intact
+            where audit_id = this.audit_id and run = this.run;
+          end loop;
+          return null;
+        end $$;
+        create trigger tally_findings after insert on finding referencing new table as added
+          for each statement execute function tally_findings()
+        """,
+    ),
+    db_rules.on_update("finding_is_final", "finding", "false"),
+    db_rules.on_delete("finding_is_kept", "finding", "false"),
   ]
 }

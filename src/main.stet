@@ -13,6 +13,7 @@ import ./access { Bearer, Role }
 import ./accounts
 import ./audits
 import ./database
+import ./findings
 import ./logs
 import ./planning
 import ./runs
@@ -21,14 +22,15 @@ import ./samples
 // Every sample is written by this one function, which claims what it holds.
 claim never uses access.samples_for_job except [runs.store]
 
-// Only the job, and functions that take an Auditor, can name the tables of seeds and samples. So a
-// keeper's request has nothing to read them with.
+// Only the job, and functions that take an Auditor, can name the tables of seeds, samples and
+// findings. So a keeper's request has nothing to read them with.
 claim never uses tables.Shared.rows except [
   access.all_logs,
   access.audits,
   access.managed_audits,
   access.samples,
   access.tallies,
+  access.findings,
   runs.run,
 ]
 
@@ -39,6 +41,7 @@ fn add_routes(edit router: http.Router<Bearer>) {
   logs.add_routes(edit router)
   audits.add_routes(edit router)
   samples.add_routes(edit router)
+  findings.add_routes(edit router)
   planning.add_routes(edit router)
   router.background(runs.run)
   router.health("/healthz", () => true)

@@ -946,6 +946,81 @@ test "the database itself refuses an outcome that's set by hand" {
   })
 }
 
+// Tries to add a finding to a run of audit 1, and returns the rule that refused it.
+fn refusal_of_finding(
+  number: Int,
+  position: Int,
+  intact: Bool,
+  account_id: Int,
+  run: Int = 2,
+) -> Text? {
+  refusal("""
+    insert into finding
+    values (1, {run}, {number}, {position}, {intact}, 'A', 'why', now(), {account_id}, 'a name')
+    """)
+}
+
+test "the database itself passes a sample only if each position's latest finding is a yes" {
+  with_old_samples(() => {
+    _ = (add_account("ann", :auditor), add_account("bo", :auditor))
+    (ann, bo, sample) = (3, 4, "/audits/1/samples/2")
+    for i, position in [14, 14, 359, 417, 469] {
+      expect refusal_of_finding(i + 1, position, true, ann) is none
+    }
+
+    expect refusal_of_finding(6, 15, true, ann) == "finding_is_in_sample"
+    expect refusal_of_finding(1, 677, true, ann, run: each(1, 3)) == "finding_is_in_sample"
+    expect tally_in(admin().get(sample)) == (4, 0, "open")
+
+    expect refusal_of_finding(6, 677, false, ann) is none
+    expect tally_in(admin().get(sample)) == (5, 1, "failed")
+    expect refusal_of_finding(7, 677, true, bo) is none
+    expect tally_in(admin().get(sample)) == (5, 0, "passed")
+  })
+}
+
+test "the database itself keeps an account from clearing its own no, even behind another's" {
+  with_old_samples(() => {
+    _ = (add_account("ann", :auditor), add_account("bo", :auditor))
+    (staff, ann, bo) = (1, 3, 4)
+    expect refusal_of_finding(1, 14, false, ann) is none
+    expect refusal_of_finding(2, 14, true, ann) == "nobody_clears_own_no"
+    expect refusal_of_finding(2, 14, false, bo) is none
+    expect refusal_of_finding(3, 14, true, ann) == "nobody_clears_own_no"
+
+    // Once someone else has cleared it, she may agree.
+    expect refusal_of_finding(3, 14, true, staff) is none
+    expect refusal_of_finding(4, 14, true, ann) is none
+  })
+}
+
+test "the database itself keeps findings as they are, and in their order" {
+  with_old_samples(() => {
+    expect refusal_of_finding(1, 14, false, 1) is none
+    expect refusal_of_finding(0, 14, true, 1) == "finding_number_check"
+    expect refusal_of_finding(1, 359, true, 1) == "it already exists (violates finding_pkey)"
+    expect refusal_of_finding(3, 359, true, 1) == "findings_have_no_gap"
+
+    path = "/audits/1/samples/2/findings"
+    seen = admin().get(path)
+    expect seen.int_at("items.size") == 1 and seen.json_at("items.0.intact") == "false"
+    expect refusal("update finding set intact = true") == "finding_is_final"
+    expect refusal("delete from finding") == "finding_is_kept"
+    expect refusal("truncate finding") is not none
+    expect refusal("""
+      insert into finding select * from finding
+      on conflict (audit_id, run, number) do update set intact = true
+      """)
+      == "finding_is_final"
+    expect refusal("""
+      with gone as (delete from finding returning *)
+      insert into finding select 1, 2, 1, 14, true, '', '', now(), 1, '' from gone
+      """)
+      == "finding_is_kept"
+    expect admin().get(path).body == seen.body
+  })
+}
+
 // ## Access
 
 // A keeper whose log has been audited. The auditors see everything, so they count as staff here.

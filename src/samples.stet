@@ -26,7 +26,7 @@ pub type Outcome = open | passed | failed
 pub Outcome is Json
 pub Outcome is Row
 
-data Summary is Json, Row {
+pub data Summary is Json, Row {
   audit_id: Int,
   run: Int,
   due_at: Moment,
@@ -40,7 +40,7 @@ data Summary is Json, Row {
   outcome: Outcome,
 }
 
-data Sample is Row { summary: Summary, positions: List<Int> }
+pub data Sample is Row { summary: Summary, positions: List<Int> }
 data ShownSample is Json { summary: format.Flat<Summary>, positions: List<Int> }
 
 fn samples_of(auditor: Auditor, audit_id: Int) -> sql.Rows<Sample> {
@@ -66,7 +66,7 @@ fn list_samples(
   tx.page<Summary>(rows, "run desc", paging.page())
 }
 
-fn find_sample(auditor: Auditor, audit_id: Int, run: Int) -> Sample {
+pub fn find_sample(auditor: Auditor, audit_id: Int, run: Int) -> Sample {
   error.found(db.one<Sample>("select * from {samples_of(auditor, audit_id)} where run = {run}"))
 }
 
