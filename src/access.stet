@@ -107,6 +107,8 @@ pub fn accounts_for_staff(staff: Staff) -> sql.Writable<Accounts, sql.Everyone> 
   Accounts.whole().for_staff(staff.caller)
 }
 
+pub fn own_account(user: User) -> sql.Rows<Accounts> { Accounts.readable(user.caller.owner()) }
+
 pub type Logs {}
 
 Logs is tables.Shared {
@@ -170,10 +172,18 @@ Tallies is tables.Shared { name = "tally" }
 
 pub fn tallies(_: Auditor) -> sql.Rows<Tallies> { Tallies.rows().read_only() }
 
+// The database refuses any write of a tally but its own.
+pub fn tallies_to_lock(_: Auditor) -> sql.Writable<Tallies, sql.Everyone> { Tallies.rows() }
+
 pub type Findings {}
 Findings is tables.Shared { name = "finding" }
 
 pub fn findings(_: Auditor) -> sql.Rows<Findings> { Findings.rows().read_only() }
+
+// Any auditor may record a finding for any sample, but only as themselves.
+pub fn own_findings(auditor: Auditor) -> sql.Writable<Findings, sql.Everyone> {
+  Findings.rows().restrict_to("account_id = {auditor.user.account_id()}")
+}
 
 // ## Tables for the job
 // These have no caller, so package.stet lets only runs.stet use them.

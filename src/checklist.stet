@@ -1,6 +1,7 @@
 // The checklist as a file: reading one that an auditor has filled in.
 import csv
 import error
+import sql { Row }
 import unicode
 
 const header: List<Text> = ["position (from zero)", "intact", "checked by", "notes"]
@@ -9,7 +10,7 @@ pub type CheckedBy = Text where it.char_count() <= 100
 pub type Notes = Text where it.char_count() <= 1000
 
 // What an auditor says of one position.
-pub data Answer { intact: Bool, checked_by: CheckedBy, notes: Notes }
+pub data Answer is Row { intact: Bool, checked_by: CheckedBy, notes: Notes }
 
 // A row that has an answer. `row` is its number in the file, where the header is 1.
 pub data Entry { row: Int, position: Int, answer: Answer }

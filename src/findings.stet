@@ -4,13 +4,20 @@ import error
 import json { Json }
 import sql { Row }
 import server/db { Page, Tx }
-import server/http
+import server/http { Request }
 import server/owned
+import server/row
 import server/verbs { Verbs }
 import ./access { Auditor, Bearer, Findings }
+import ./checklist { Answer, Entry }
+import ./samples { Outcome }
+import ./sizes { SampleSize }
 
 pub fn add_routes(edit router: http.Router<Bearer>) {
   router.query("GET /audits/:id/samples/:run/findings", list_findings)
+  router.with(http.Options { max_body: 16 << 20 }, group => {
+    group.change_after("POST /audits/:id/samples/:run/findings", read_upload, record)
+  })
 }
 
 fn findings_of(auditor: Auditor, audit_id: Int, run: Int) -> sql.Rows<Findings> {
@@ -48,4 +55,135 @@ fn list_findings(
 ) -> Page<Finding> {
   _ = count_findings(auditor, edit tx, id, run)  // It's 404 if there's no such run.
   tx.page<Finding>(findings_of(auditor, id, run), "number", paging.page())
+}
+
+// The latest findings of one sample can take over 400 MB, so they're read this many at a time.
+const batch_size = 2000
+
+data Latest is Row { position: Int, answer: Answer }
+
+// Returns the latest answer for each of these rising positions that has one.
+fn latest_answers(edit tx: Tx, findings: sql.Rows<Findings>, positions: [Int]) -> Map<Int, Answer> {
+  require not positions.is_empty()
+
+  // The range keeps this quick if Postgres tests the list against each row of the run.
+  found = tx.all<Latest>("""
+    select distinct on (position) position, intact, checked_by, notes from {findings}
+    where position between {positions[0]} and {positions[positions.size - 1]}
+      and position = any({positions})
+    order by position desc, number desc
+    """)
+  Map.of(found, latest => (latest.position, latest.answer))
+}
+
+// ## Uploading
+
+type Effect = repeats | adds | clears_own_no | clears_without_notes
+
+// Returns what a row does. `has_said_no` is whether the uploader has ever recorded a `no` for its
+// position in this run.
+fn effect_of(answer: Answer, latest: Answer?, has_said_no: Bool) -> Effect uses nothing {
+  spec clears = latest is some(last) and not last.intact and answer.intact
+
+  claim (result is :repeats) == (latest == answer)
+  claim (result is :adds)
+    == (latest != answer and not (clears and (has_said_no or answer.notes.is_blank())))
+
+  // Nobody is kept from reporting tampering, and whoever reported it can't take that back.
+  claim if not answer.intact { result is :adds or latest == answer }
+  claim if has_said_no and latest is some(last) and not last.intact and result is :adds {
+    not answer.intact
+  }
+
+  previous = latest else return :adds
+  if answer == previous { return :repeats }
+  if previous.intact or not answer.intact { return :adds }
+  if has_said_no { return :clears_own_no }
+  if answer.notes.is_blank() { :clears_without_notes } else { :adds }
+}
+
+data Upload { audit_id: Int, run: Int, entries: List<Entry> }
+
+// A sample never changes, so the file is checked against it before the transaction begins.
+fn read_upload(
+  auditor: Auditor,
+  take _key: http.CallKey,
+  request: Request,
+  id: Int,
+  run: Int,
+  file: http.Body,
+) -> Upload {
+  sample = samples.find_sample(auditor, id, run)
+  Upload {
+    audit_id: id,
+    run,
+    entries: request.compute(() => checklist.parse(file.bytes, sample.positions)),
+  }
+}
+
+data Recorded is Json, Row {
+  recorded: Int,
+  checked: SampleSize,
+  not_intact: SampleSize,
+  outcome: Outcome,
+}
+
+fn record(auditor: Auditor, edit tx: Tx, upload: Upload) -> Recorded {
+  Upload { audit_id, run, .. } = upload
+
+  // Uploads to one run take turns. One that waits here starts again, with what the other recorded.
+  last_number = row.required(tx.one<Int>("""
+    select findings from {access.tallies_to_lock(auditor)}
+    where audit_id = {audit_id} and run = {run} for update
+    """))
+
+  new = new_entries(auditor, edit tx, upload)
+
+  // It's one statement, since the database counts the run again after each.
+  tx.execute("""
+    insert into {access.own_findings(auditor)}
+      (audit_id, run, number, position, intact, checked_by, notes, recorded_at, account_id, account_name)
+    select {audit_id}, {run}, {last_number} + place, position, intact, checked_by, notes, statement_timestamp(),
+      {auditor.user.account_id()}, (select name from {access.own_account(auditor.user)})
+    from unnest(
+      {new.map(entry => entry.position)}::bigint[],
+      {new.map(entry => entry.answer.intact)}::boolean[],
+      {new.map(entry => entry.answer.checked_by)}::text[],
+      {new.map(entry => entry.answer.notes)}::text[]
+    ) with ordinality entry (position, intact, checked_by, notes, place)
+    """)
+
+  row.required(tx.one<Recorded>("""
+    select findings - {last_number} as recorded, checked, not_intact, outcome
+    from {access.tallies(auditor)} where audit_id = {audit_id} and run = {run}
+    """))
+}
+
+// Returns the entries that add a finding, or fails with 409 for the file's first row that can't
+// clear its `no`.
+fn new_entries(auditor: Auditor, edit tx: Tx, upload: Upload) -> List<Entry> {
+  findings = findings_of(auditor, upload.audit_id, upload.run)
+  own_noes = Set.of(tx.all<Int>("""
+    select distinct position from {findings}
+    where account_id = {auditor.user.account_id()} and not intact
+    """))
+
+  var new = List<Entry>(), refused = List<(Int, Literal)>()
+  for batch in upload.entries.chunks(batch_size) {
+    latest = latest_answers(edit tx, findings, batch.map(entry => entry.position))
+    for entry in batch {
+      match effect_of(entry.answer, latest.get(entry.position), own_noes.has(entry.position)) {
+        :repeats => {}
+        :adds => new.push(entry)
+        :clears_own_no => refused.push((entry.row, "an account that never recorded one there"))
+        :clears_without_notes => refused.push((entry.row, "notes that say why"))
+      }
+    }
+  }
+
+  if refused.min_by(refusal => refusal.0) is some((row_number, need)) {
+    fail error.conflict("In row {row_number}, clearing a no takes {need}.", code: "cannot_clear")
+  }
+
+  new
 }

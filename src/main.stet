@@ -30,7 +30,9 @@ claim never uses tables.Shared.rows except [
   access.managed_audits,
   access.samples,
   access.tallies,
+  access.tallies_to_lock,
   access.findings,
+  access.own_findings,
   runs.run,
 ]
 

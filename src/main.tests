@@ -513,6 +513,187 @@ test "samples that an earlier release stored have outcomes" {
   })
 }
 
+// ## Findings
+
+const run_1: Str = "/audits/1/samples/1"
+
+// Returns Kim, Ann and Bo, once audit 1's first run has 14, 359, 417, 469 and 677.
+fn set_up_sample() -> (TestClient, TestClient, TestClient) {
+  (kim, ann) = set_up_log(1000)
+  _ = register(ann)
+  wait_for_runs(ann, 1)
+  (kim, ann, add_account("bo", :auditor))
+}
+
+fn upload_file(caller: TestClient, file: Str, sample: Str = run_1) -> Reply {
+  caller.with_header("content-type", "text/csv").call_with_bytes("POST", "{sample}/findings", file)
+}
+
+fn upload(caller: TestClient, rows: [Text], sample: Str = run_1) -> Reply {
+  upload_file(caller, "{checklist_heading}{rows.join("\r\n")}", sample)
+}
+
+// Returns `recorded`, `checked`, `not_intact` and `outcome`.
+fn result_of(reply: Reply) -> (Int, Int, Int, Text) {
+  expect reply.status() == 200
+  (checked, not_intact, outcome) = tally_in(reply)
+  (reply.int_at("recorded"), checked, not_intact, outcome)
+}
+
+fn is_refused(reply: Reply, status: Int, row: Int) -> Bool {
+  reply.status() == status and reply.contains("In row {row},")
+}
+
+data Found is Json {
+  position: Int,
+  intact: Bool,
+  checked_by: Text,
+  notes: Text,
+  recorded_at: Moment,
+  account_id: Int,
+  account_name: Text,
+}
+
+data FoundPage is Json { items: List<Found>, next: Text? }
+
+// Returns all of a run's findings, which it reads four at a time.
+fn findings_in(auditor: TestClient, sample: Str = run_1) -> List<Found> {
+  var all = List<Found>(), after = ""
+  loop {
+    page =
+      json.decode_strict<FoundPage>(auditor.get("{sample}/findings?limit=4&after={after}").body)
+    all.extend(page.items)
+    after = page.next else return all
+  }
+}
+
+fn history_in(auditor: TestClient, sample: Str = run_1) -> List<Text> {
+  findings_in(auditor, sample).map(found => "{found.position} {found.intact} {found.account_name}")
+}
+
+test "a sample goes from open to failed to passed, as its checklist comes back" {
+  with_server(() => {
+    (kim, ann, bo) = set_up_sample()
+    drawn = ann.get(run_1)
+    expect tally_in(drawn) == (0, 0, "open") and counts_in(ann.get("/audits/1")) == (1, 0)
+
+    first_rows: List<Text> = ["359, YES ,Ann,", "14,yes,Ann,", "417,,,"]
+    expect result_of(upload(ann, first_rows)) == (2, 2, 0, "open")
+    expect history_in(ann) == ["14 true ann", "359 true ann"]
+    expect result_of(upload(ann, first_rows)) == (0, 2, 0, "open")
+
+    for bad_row in ["15,yes,Ann,", "417,yes,Ann,", "469,maybe,Ann,"] {
+      expect is_refused(upload(ann, ["417,yes,Ann,", bad_row]), 400, row: 3)
+      expect tally_in(ann.get(run_1)) == (2, 0, "open")
+    }
+
+    expect ann.post("/audits/1/stop", "").status() == 200
+    expect result_of(upload(ann, ["417,no,Ann,=hash differs"])) == (1, 3, 1, "failed")
+    expect counts_in(ann.get("/audits/1")) == (0, 1)
+    expect counts_in(ann.get("/audits"), "items.0.") == (0, 1)
+    expect tally_in(ann.get("/audits/1/samples"), "items.0.") == (3, 1, "failed")
+    expect pages_of_runs(ann, "outcome=failed&", () => {}) == [[1]]
+    expect pages_of_runs(ann, "outcome=open&", () => {}) == [[]]
+
+    expect is_refused(upload(ann, ["469,yes,Ann,", "417,yes,Ann,my slip"]), 409, row: 3)
+    expect tally_in(ann.get(run_1)) == (3, 1, "failed")
+    expect is_refused(upload(bo, ["417,yes,Bo,"]), 409, row: 2)
+    cleared = upload(bo, ["417,yes,Bo,wrong key was used", "469,yes,Bo,", "677,yes,Bo,"])
+    expect result_of(cleared) == (3, 5, 0, "passed")
+    expect history_in(ann) == [
+      "14 true ann", "359 true ann", "417 false ann", "417 true bo", "469 true bo", "677 true bo",
+    ]
+    for field in ["positions", "confidence"] {
+      expect ann.get(run_1).json_at(field) == drawn.json_at(field)
+    }
+
+    expect confirm(bo, "2027-Q1", 1000).json_at("confirmed") == "true"
+
+    expect result_of(upload(bo, ["14,no,Bo,first look"])) == (1, 5, 1, "failed")
+    expect result_of(upload(ann, ["14,no,Ann,agreed"])) == (1, 5, 1, "failed")
+    expect is_refused(upload(bo, ["14,yes,Bo,second look"]), 409, row: 2)
+    expect result_of(upload(admin(), ["14,yes,Bo,second look"])) == (1, 5, 0, "passed")
+    expect counts_in(ann.get("/audits/1")) == (0, 0)
+
+    for sample in [run_1, "/audits/1/samples/2", "/audits/2/samples/1"] {
+      expect upload(kim, ["14,no,Kim,"], sample).status() == 403
+      expect kim.get("{sample}/findings").status() == 403
+    }
+  })
+}
+
+test "a finding says who uploaded it and when, whoever the row names" {
+  with_server(() => {
+    (_, ann, bo) = set_up_sample()
+    move_clock(5m)
+    _ = upload(bo, ["417,no,Ann,hash differs"])
+    [found] = findings_in(ann) else panic("there's one")
+    expect found == Found {
+      position: 417,
+      intact: false,
+      checked_by: "Ann",
+      notes: "hash differs",
+      recorded_at: found.recorded_at,
+      account_id: 4,
+      account_name: "bo",
+    }
+
+    expect 5m <= found.recorded_at - moment_at(ann.get(run_1), "drawn_at") < 5m + 5s
+
+    // Ann's row repeats his, so she hasn't recorded a no.
+    expect result_of(upload(ann, ["417,no,Ann,hash differs"])) == (0, 1, 1, "failed")
+    expect result_of(upload(ann, ["417,yes,Ann,it matches"])) == (1, 1, 0, "open")
+  })
+}
+
+test "a refusal names the file's first row at fault, and any 400 comes before a 409" {
+  with_server(() => {
+    (_, ann, bo) = set_up_sample()
+    _ = (upload(ann, ["14,no,,", "677,no,,"]), upload(bo, ["359,no,,"]))
+    expect is_refused(upload(ann, ["417,no,,", "677,yes,,why", "14,yes,,why"]), 409, row: 3)
+    expect is_refused(upload(ann, [",,,", "359,yes,, \u{a0}", "14,yes,,why"]), 409, row: 3)
+    expect is_refused(upload(ann, ["14,yes,,why", "15,yes,,", "417,yes"]), 400, row: 3)
+    expect is_refused(upload_file(ann, "14,yes,,why"), 400, row: 1)
+    expect is_refused(upload_file(ann, ""), 400, row: 1)
+
+    // A blank undoes nothing.
+    expect result_of(upload(ann, ["14,,Ann,never mind"])) == (0, 3, 3, "failed")
+    expect history_in(ann) == ["14 false ann", "677 false ann", "359 false bo"]
+
+    for sample in ["/audits/1/samples/2", "/audits/2/samples/1"] {
+      expect upload_file(ann, "nonsense", sample).status() == 404
+      expect ann.get("{sample}/findings").status() == 404
+    }
+  })
+}
+
+test "findings belong to one run, and one no fails it whatever the audit has to catch" {
+  with_server(() => {
+    (_, ann, bo) = set_up_sample()
+    _ = (register(ann), register(ann, Plan { catch_at_least: 2 }))
+    _ = upload(ann, ["14,no,,"])
+    move_clock(10m)
+    wait(2s)
+
+    for other in ["/audits/1/samples/2", "/audits/2/samples/1", "/audits/3/samples/1"] {
+      expect ann.get(other).json_at("positions") == "[14,359,417,469,677]"
+      expect tally_in(ann.get(other)) == (0, 0, "open") and history_in(ann, other).is_empty()
+      expect result_of(upload(bo, ["14,no,,"], other)) == (1, 1, 1, "failed")
+      expect result_of(upload(ann, ["14,yes,,it matches"], other)) == (1, 1, 0, "open")
+    }
+
+    expect tally_in(ann.get(run_1)) == (1, 1, "failed") and history_in(ann) == ["14 false ann"]
+  })
+}
+
+test "samples that an earlier release stored take findings" {
+  with_old_samples(() => {
+    expect result_of(upload(admin(), [])) == (0, 0, 0, "passed")
+    expect is_refused(upload(admin(), ["0,no,,"]), 400, row: 2)
+    expect result_of(upload(admin(), ["14,no,,"], "/audits/1/samples/2")) == (1, 1, 1, "failed")
+  })
+}
+
 // ## Redrawing
 
 fn confirm(auditor: TestClient, seed: Str, log_size: Int, run: Int = 1) -> Reply {
