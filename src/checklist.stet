@@ -1,4 +1,4 @@
-// The checklist as a file: reading one that an auditor has filled in.
+// The checklist as a file, which an auditor downloads, fills in and uploads.
 import csv
 import error
 import sql { Row }
@@ -11,6 +11,36 @@ pub type Notes = Text where it.char_count() <= 1000
 
 // What an auditor says of one position.
 pub data Answer is Row { intact: Bool, checked_by: CheckedBy, notes: Notes }
+
+// ## Writing
+
+// A spreadsheet won't round a long position, run a note or turn one into a date, since each of
+// those gets a '.
+fn new_sheet() -> csv.Writer { csv.Writer.for_people(',', [:codes, :words, :words, :words]) }
+
+// Excel needs the byte-order mark to show letters outside ASCII.
+pub fn write_header() -> Text {
+  var sheet = new_sheet()
+  sheet.write_row(header)
+  "\u{feff}{sheet.take_text()}"
+}
+
+// Returns a row for each position, with its answer filled in if it has one.
+pub fn write_rows(positions: [Int], answers: Map<Int, Answer>) -> Text {
+  var sheet = new_sheet()
+  for position in positions {
+    if answers.get(position) is some(answer) {
+      intact = if answer.intact { "yes" } else { "no" }
+      sheet.write_row(["{position}", intact, answer.checked_by, answer.notes])
+    } else {
+      sheet.write_row(["{position}", "", "", ""])
+    }
+  }
+
+  sheet.take_text()
+}
+
+// ## Reading
 
 // A row that has an answer. `row` is its number in the file, where the header is 1.
 pub data Entry { row: Int, position: Int, answer: Answer }

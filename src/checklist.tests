@@ -112,3 +112,67 @@ test "any bytes are read or refused, and give each of the sample's positions at 
   positions = parse(file, sample).map(found => found.position)
   expect positions == sample.filter(position => positions.has(position))
 }
+
+// Text that's made of what a spreadsheet or a CSV reader treats specially.
+fn awkward(picks: [u8]) -> Text {
+  parts = [
+    "'",
+    "=",
+    "+",
+    "-",
+    "@",
+    ",",
+    ";",
+    "\t",
+    "\r",
+    "\n",
+    "\"",
+    " ",
+    "0",
+    "1",
+    "a",
+    "true",
+    "\u{feff}",
+  ]
+  picks.map(pick => parts[Int(pick) % parts.size]).join("")
+}
+
+type Picks = List<u8> where it.size <= 20
+
+fn expect_safe_round_trip(answer: Answer) {
+  answers = Map.of(sample[1..], position => (position, answer))
+  file = write_header() + write_rows(sample, answers)
+  expect parse(file, sample)
+    == List.filled_by(3, i => Entry { row: i + 3, position: sample[i + 1], answer })
+  for cells in csv.rows(file, ',') {
+    for cell in cells {
+      expect cell.get(0) is not some('=' | '+' | '-' | '@' | '\t' | '\r' | '\n')
+    }
+  }
+}
+
+test "a download has no formula, and reads back as it was" (
+  intact: Bool,
+  name: Picks,
+  notes: Picks,
+) {
+  expect_safe_round_trip(Answer { intact, checked_by: awkward(name), notes: awkward(notes) })
+}
+
+test "so does any other text that can be stored" (answer: Answer) {
+  // An upload with a NUL is refused.
+  expect_safe_round_trip(Answer {
+    ..answer,
+    checked_by: answer.checked_by.replace("\u{0}", " "),
+    notes: answer.notes.replace("\u{0}", " "),
+  })
+}
+
+test "so does the longest text, though the download makes it longer" {
+  part = each("=;", "'=", "\"\"", "\r\n", "🎲🎲")
+  expect_safe_round_trip(Answer {
+    intact: false,
+    checked_by: part.repeat(50),
+    notes: part.repeat(500),
+  })
+}

@@ -7,6 +7,7 @@ import server/db { Page, Tx }
 import server/http { Request }
 import server/owned
 import server/row
+import server/sheets
 import server/verbs { Verbs }
 import ./access { Auditor, Bearer, Findings }
 import ./checklist { Answer, Entry }
@@ -14,6 +15,7 @@ import ./samples { Outcome }
 import ./sizes { SampleSize }
 
 pub fn add_routes(edit router: http.Router<Bearer>) {
+  router.stream("GET /audits/:id/samples/:run/checklist.csv", download_checklist)
   router.query("GET /audits/:id/samples/:run/findings", list_findings)
   router.with(http.Options { max_body: 16 << 20 }, group => {
     group.change_after("POST /audits/:id/samples/:run/findings", read_upload, record)
@@ -74,6 +76,23 @@ fn latest_answers(edit tx: Tx, findings: sql.Rows<Findings>, positions: [Int]) -
     order by position desc, number desc
     """)
   Map.of(found, latest => (latest.position, latest.answer))
+}
+
+// It's sent as it's read. Findings never change, so leaving out any that are added meanwhile shows
+// them as they were when it began.
+fn download_checklist(auditor: Auditor, edit out: http.Stream, id: Int, run: Int) {
+  sample = samples.find_sample(auditor, id, run)
+  last_number = db.snapshot(tx => count_findings(auditor, edit tx, id, run))
+  findings = findings_of(auditor, id, run).where("number <= {last_number}")
+
+  head = http.bytes(200, sheets.content_type, []).as_attachment("audit-{id}-run-{run}.csv")
+  out.send_with(head, body => {
+    body.add(checklist.write_header())
+    for batch in sample.positions.chunks(batch_size) {
+      answers = db.snapshot(tx => latest_answers(edit tx, findings, batch))
+      body.add(checklist.write_rows(batch, answers))
+    }
+  })
 }
 
 // ## Uploading

@@ -1,4 +1,5 @@
 // These tests run the real server beside an empty database, on a simulated network and clock.
+import csv
 import json { Json }
 import keys { FakeKeys }
 import sql
@@ -594,6 +595,17 @@ test "a sample goes from open to failed to passed, as its checklist comes back" 
     expect tally_in(ann.get("/audits/1/samples"), "items.0.") == (3, 1, "failed")
     expect pages_of_runs(ann, "outcome=failed&", () => {}) == [[1]]
     expect pages_of_runs(ann, "outcome=open&", () => {}) == [[]]
+
+    sheet = bo.get("{run_1}/checklist.csv").body
+    expect csv.rows(sheet, ',')[1..] == [
+      ["14", "yes", "Ann", ""],
+      ["359", "yes", "Ann", ""],
+      ["417", "no", "Ann", "'=hash differs"],
+      ["469", "", "", ""],
+      ["677", "", "", ""],
+    ]
+    expect result_of(upload_file(bo, sheet)) == (0, 3, 1, "failed")
+    expect findings_in(bo)[2].notes == "=hash differs"
 
     expect is_refused(upload(ann, ["469,yes,Ann,", "417,yes,Ann,my slip"]), 409, row: 3)
     expect tally_in(ann.get(run_1)) == (3, 1, "failed")

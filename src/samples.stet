@@ -1,5 +1,4 @@
 // The samples that audits have drawn.
-import csv
 import error
 import format
 import json { Json }
@@ -7,7 +6,6 @@ import sql { Row }
 import server/db { Page, Tx }
 import server/http { Request }
 import server/owned
-import server/sheets
 import server/verbs { Verbs }
 import ./access { Auditor, Bearer }
 import ./audits { Audit }
@@ -18,7 +16,6 @@ import ./sizes { LogSize, SampleSize }
 pub fn add_routes(edit router: http.Router<Bearer>) {
   router.query("GET /audits/:id/samples", list_samples)
   router.read("GET /audits/:id/samples/:run", show_sample)
-  router.read("GET /audits/:id/samples/:run/checklist.csv", download_checklist)
   router.read("POST /audits/:id/samples/:run/confirm", confirm)
 }
 
@@ -73,20 +70,6 @@ pub fn find_sample(auditor: Auditor, audit_id: Int, run: Int) -> Sample {
 fn show_sample(auditor: Auditor, id: Int, run: Int) -> ShownSample {
   sample = find_sample(auditor, id, run)
   ShownSample { summary: format.Flat(sample.summary), positions: sample.positions }
-}
-
-fn download_checklist(auditor: Auditor, request: Request, id: Int, run: Int) -> http.Response {
-  sample = find_sample(auditor, id, run)
-  sheets.download("audit-{id}-run-{run}.csv", request.compute(() => checklist(sample.positions)))
-}
-
-// The auditor fills in all but the first column. As a code, a long position isn't rounded by a
-// spreadsheet.
-fn checklist(positions: [Int]) -> csv.Writer {
-  var sheet = csv.Writer.for_people(',', [:codes])
-  sheet.write_row(["position (from zero)", "intact", "checked by", "notes"])
-  for position in positions { sheet.write_row(["{position}", "", "", ""]) }
-  sheet
 }
 
 data Attempt is Json { seed: Seed, log_size: LogSize }
