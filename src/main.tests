@@ -879,6 +879,137 @@ test "the samples agree with the model, whatever happens between runs" (actions:
   compare_with_model(actions)
 }
 
+// ## A model of findings
+// Three accounts upload to two runs, which both have the positions 0, 1 and 2.
+
+type Word = yes | no | blank | maybe
+type Remark = none_given | spaces | formula
+type Line { position: Int where 0 <= it <= 3, word: Word, remark: Remark }
+type Lines = List<Line> where it.size <= 3
+type Uploader = Int where 0 <= it < 3
+type Attempted { by: Uploader, is_second_run: Bool, lines: Lines }
+type Attempts = List<Attempted> where it.size <= 12
+data Modeled { position: Int, intact: Bool, notes: Text, by: Int }
+
+table notes_for(remark: Remark) -> Str {
+  :none_given => ""
+  :spaces     => "  "
+  :formula    => "=a;+b"
+}
+
+// Follows the ticket's words. Returns the status and the row at fault, if the upload is refused.
+fn model_upload(edit history: List<Modeled>, by: Int, lines: [Line]) -> (Int, Int)? {
+  for i, line in lines {
+    is_repeat = lines[..i].any(earlier => earlier.position == line.position)
+    if line.position > 2 or is_repeat or line.word is :maybe { return (400, i + 2) }
+  }
+
+  var added = List<Modeled>()
+  for i, line in lines {
+    if line.word is :blank { continue }
+    new = Modeled {
+      position: line.position,
+      intact: line.word is :yes,
+      notes: notes_for(line.remark),
+      by,
+    }
+
+    earlier = history.filter(found => found.position == new.position)
+    if earlier.last() is some(latest) {
+      if latest.intact == new.intact and latest.notes == new.notes { continue }
+      has_said_no = earlier.any(found => found.by == by and not found.intact)
+      if new.intact and not latest.intact and (has_said_no or line.remark is not :formula) {
+        return (409, i + 2)
+      }
+    }
+
+    added.push(new)
+  }
+
+  history.append(added.sorted_by(found => found.position))
+  none
+}
+
+fn model_tally(history: [Modeled]) -> (Int, Int, Text) {
+  latest = [0, 1, 2].filter_map(at => history.last_where(found => found.position == at)?.intact)
+  outcome = if latest == [true, true, true] {
+    "passed"
+  } else if latest.has(false) {
+    "failed"
+  } else {
+    "open"
+  }
+
+  (latest.size, latest.count(intact => not intact), outcome)
+}
+
+fn compare_findings_with_model(attempts: [Attempted]) {
+  with_server(() => {
+    (_, ann) = set_up_log(3)
+    _ = register(ann)
+    wait_for_runs(ann, 1)
+    move_clock(10m)
+    wait_for_runs(ann, 2)
+
+    (uploaders, account_ids) = ([ann, add_account("bo", :auditor), admin()], [3, 4, 1])
+    var histories: List<List<Modeled>> = [[], []]
+    for attempt in attempts {
+      index = if attempt.is_second_run { 1 } else { 0 }
+      rows = attempt.lines.map(line => {
+        "{line.position},{if line.word is :blank { "" } else { line.word.name }},,{notes_for(line.remark)}"
+      })
+
+      reply = upload(uploaders[attempt.by], rows, "/audits/1/samples/{index + 1}")
+      size_before = histories[index].size
+      if model_upload(edit histories[index], account_ids[attempt.by], attempt.lines)
+          is some((status, row)) {
+        expect is_refused(reply, status, row)
+      } else {
+        expect reply.int_at("recorded") == histories[index].size - size_before
+        expect tally_in(reply) == model_tally(histories[index])
+      }
+    }
+
+    for index, history in histories {
+      sample = "/audits/1/samples/{index + 1}"
+      expect upload_file(ann, ann.get("{sample}/checklist.csv").body, sample).int_at("recorded")
+        == 0
+      expect tally_in(ann.get(sample)) == model_tally(history)
+      expect history == findings_in(ann, sample).map(found => Modeled {
+        position: found.position,
+        intact: found.intact,
+        notes: found.notes,
+        by: found.account_id,
+      })
+    }
+
+    outcomes = histories.map(history => model_tally(history).2)
+    expect counts_in(ann.get("/audits/1"))
+      == (outcomes.count(it => it == "open"), outcomes.count(it => it == "failed"))
+  })
+}
+
+test "findings agree with the model, whatever is uploaded" (attempts: Attempts) {
+  compare_findings_with_model(attempts)
+}
+
+type Turn { by: Uploader, intact: Bool, remark: Remark }
+type Turns = List<Turn> where it.size <= 12
+
+// Uploads that are drawn freely seldom meet at one position.
+test "findings agree with the model, as auditors argue over the last position" (turns: Turns) {
+  others: Lines = [
+    Line { position: 0, word: :yes, remark: :none_given },
+    Line { position: 2, word: :yes, remark: :spaces },
+  ]
+  compare_findings_with_model(turns.map(turn => Attempted {
+    by: turn.by,
+    is_second_run: false,
+    lines: others
+      + [Line { position: 1, word: if turn.intact { :yes } else { :no }, remark: turn.remark }],
+  }))
+}
+
 // ## Failures
 
 fn stored_runs() -> List<List<Text?>> {
@@ -931,6 +1062,76 @@ test "a stop that races a run is never undone by it" {
     runs = ann.post("/audits/1/stop", "").int_at("runs")
     wait(70s)
     expect stored_runs().size == runs and ann.get("/audits/1").json_at("next_run_at") == "null"
+  })
+}
+
+test "of the same upload sent by several at once, only one records anything" {
+  with_server(() => {
+    (_, ann, bo) = set_up_sample()
+    results = tasks.map_index(6, i => {
+      result_of(upload(if i % 2 == 0 { ann } else { bo }, ["14,yes,,", "359,no,,"]))
+    })
+
+    expect results.count(result => result == (2, 2, 1, "failed")) == 1
+    expect results.count(result => result == (0, 2, 1, "failed")) == 5
+    expect findings_in(ann).size == 2
+  })
+}
+
+test "uploads that arrive together each see all of those before them" {
+  with_server(() => {
+    (_, ann, _) = set_up_sample()
+    positions = [14, 359, 417, 469, 677]
+    results = tasks.map_index(5, i => result_of(upload(ann, ["{positions[i]},yes,,"])))
+    for i, result in results.sorted() {
+      expect result == (1, i + 1, 0, if i < 4 { "open" } else { "passed" })
+    }
+
+    for i, found in findings_in(ann) {
+      expect results[positions.find(found.position) else panic("it's in the sample")].1 == i + 1
+    }
+  })
+}
+
+test "an account can't clear its own no by racing it" {
+  yes_turn = each(0, 1)
+  with_server(() => {
+    (_, ann, _) = set_up_sample()
+    statuses = tasks.map_index(2, turn => {
+      upload(ann, [if turn == yes_turn { "14,yes,,fine" } else { "14,no,," }]).status()
+    })
+
+    expect (statuses[yes_turn], history_in(ann)) == (409, ["14 false ann"])
+      or (statuses[yes_turn], history_in(ann)) == (200, ["14 true ann", "14 false ann"])
+    expect statuses[1 - yes_turn] == 200 and tally_in(ann.get(run_1)) == (1, 1, "failed")
+  })
+}
+
+test "an upload that's retried under its key doesn't clear a no that came in between" {
+  with_server(() => {
+    (_, ann, bo) = set_up_sample()
+    retrying = ann.with_header("idempotency-key", "k")
+    expect result_of(upload(retrying, ["14,yes,,fine"])) == (1, 1, 0, "open")
+    _ = upload(bo, ["14,no,,"])
+    expect result_of(upload(retrying, ["14,yes,,fine"])) == (1, 1, 0, "open")
+    expect history_in(ann) == ["14 true ann", "14 false bo"]
+  })
+}
+
+test "whatever fails, an upload is recorded whole or not at all, and once" {
+  set_time_limit(5m)
+  with_old_samples(() => {
+    sample = "/audits/1/samples/2"
+    rows: List<Text> = ["14,yes,,", "359,no,,"]
+    var was_acknowledged = false
+    simulate(() => {
+      was_acknowledged = upload(admin(), rows, sample).end is :status(200)
+    })
+
+    retried = result_of(upload(admin(), rows, sample))
+    expect retried == (0, 2, 1, "failed")
+      or (retried == (2, 2, 1, "failed") and not was_acknowledged)
+    expect history_in(admin(), sample) == ["14 true admin", "359 false admin"]
   })
 }
 
@@ -1226,13 +1427,16 @@ fn set_up_keeper(name: Str) -> Customer {
   audit_id = register(auditor, Plan { log_id, seed: "the seed for {name}" }).int_at("id")
   sample = "/audits/{audit_id}/samples/1"
   expect becomes_true(5s, () => auditor.get(sample).status() == 200)
+  position = auditor.get(sample).int_at("positions.0")
+  expect upload(auditor, ["{position},no,,the notes for {name}"], sample).status() == 200
+  _ = auditor.get("{sample}/findings")
   _ = auditor.get("{sample}/checklist.csv")
   _ = auditor.post("{sample}/confirm", `{"seed":"a guess","log_size":1000}`)
   Customer {
     people: [keeper],
     staff: [auditor, admin()],
     staff_only: ["/accounts/*", "/audits/*", "/redraw", "/confidence"],
-    never_sees: [([keeper], "select seed from audit")],
+    never_sees: [([keeper], "select seed from audit"), ([keeper], "select notes from finding")],
   }
 }
 
@@ -1274,6 +1478,7 @@ test "no reply to a keeper depends on a seed or a sample" {
     _ = kim.post("/audits/1/stop", "")
     position = sampling.draw("2027-Q1", 1000, 2)[1]
     _ = (add_log(kim, position, "2027-Q1"), report_size(kim, position))
+    _ = upload(kim, ["{position},yes,,"])
 
     // The log grows, and is sampled again.
     _ = report_size(kim, 1001)
@@ -1282,5 +1487,25 @@ test "no reply to a keeper depends on a seed or a sample" {
     expect ann.get("/audits/1").int_at("runs") == 2
     _ = report_size(kim, 1001)
     worlds.also_get(["/logs?limit=1"])
+  })
+}
+
+// In one world the sample passes, and in the other it fails with one position unchecked.
+test "no reply to a keeper depends on a finding" {
+  set_time_limit(5m)
+  two_worlds.run(with_server, worlds => {
+    (kim, ann) = set_up_log(2)
+    _ = begin_audit(ann, "2027-Q1", 2)
+    _ = worlds.secretly_either(
+      owner: ann,
+      outsiders: [kim],
+      () => upload(ann, ["0,yes,Ann,fine", "1,yes,Ann,fine"]),
+      () => upload(ann, ["1,no,Ann,hash differs"]),
+    )
+
+    // From an auditor, this row would get 200 in one world, and 409 in the other.
+    _ = upload(kim, ["1,yes,Ann,"])
+    _ = report_size(kim, 3)
+    worlds.also_get(["/audits/1/samples?outcome=failed"])
   })
 }
