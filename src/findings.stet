@@ -85,7 +85,7 @@ fn download_checklist(auditor: Auditor, edit out: http.Stream, id: Int, run: Int
   last_number = db.snapshot(tx => count_findings(auditor, edit tx, id, run))
   findings = findings_of(auditor, id, run).where("number <= {last_number}")
 
-  head = http.bytes(200, sheets.content_type, []).as_attachment("audit-{id}-run-{run}.csv")
+  head = http.user_file_download(sheets.content_type, "audit-{id}-run-{run}.csv", [])
   out.send_with(head, body => {
     body.add(checklist.write_header())
     for batch in sample.positions.chunks(batch_size) {

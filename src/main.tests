@@ -436,6 +436,8 @@ test "a checklist has a row for each position" {
     sheet = add_account("bo", :auditor).get("/audits/1/samples/1/checklist.csv")
     expect sheet.body == "{checklist_heading}14,,,\r\n359,,,\r\n417,,,\r\n469,,,\r\n677,,,\r\n"
     expect sheet.header("content-type") == "text/csv; charset=utf-8"
+    expect sheet.header("content-security-policy") == "sandbox; default-src 'none'"
+    expect sheet.header("cache-control") == "private, no-store"
     expect sheet.header("content-disposition").contains("audit-1-run-1.csv")
     expect ann.get("/audits/1/samples/2/checklist.csv").status() == 404
     expect kim.get("/audits/1/samples/1/checklist.csv").status() == 403
