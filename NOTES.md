@@ -50,3 +50,4 @@ None.
 - Any notes that aren't blank can clear a `no`, even the ones that it was recorded with.
 - A download shows the findings as they were when it began. If it's over 16 MiB, it has to be uploaded in parts.
 - An empty `?outcome=` filters nothing.
+- Uploads have their own idempotency keys, so one that was used on another route counts as new there.

@@ -63,7 +63,7 @@ pub User is verbs.Caller<Bearer> {
     if by.id.token_hash is some(hash) {
       own = Accounts.readable(by.owner())
       if tx.one<Int>("select id from {own} where token_hash = {hash}") is none {
-        fail error.new(401, "This token has been replaced.", code: "token_replaced")
+        fail token_replaced()
       }
     }
 
@@ -71,7 +71,23 @@ pub User is verbs.Caller<Bearer> {
   }
 }
 
+fn token_replaced() -> error.Error {
+  error.new(401, "This token has been replaced.", code: "token_replaced")
+}
+
+// For a write that isn't a change, and so was admitted before its transaction. It fails if the
+// token has been replaced, and otherwise a replacement waits for the commit. So call it last, or
+// long writes could put a replacement off.
+pub fn User.hold_token(self, edit tx: Tx) {
+  hash = @caller.id.token_hash else return
+  own = Accounts.writable(@owner())
+  if tx.one<Int>("select id from {own} where token_hash = {hash} for share") is none {
+    fail token_replaced()
+  }
+}
+
 pub fn User.account_id(self) -> Int { @caller.id.account_id }
+pub fn User.owner(self) -> auth.Owner { @caller.owner() }
 
 // An auditor, or staff.
 pub check Auditor { pub readonly user: User }
@@ -107,7 +123,7 @@ pub fn accounts_for_staff(staff: Staff) -> sql.Writable<Accounts, sql.Everyone> 
   Accounts.whole().for_staff(staff.caller)
 }
 
-pub fn own_account(user: User) -> sql.Rows<Accounts> { Accounts.readable(user.caller.owner()) }
+pub fn own_account(user: User) -> sql.Rows<Accounts> { Accounts.readable(user.owner()) }
 
 pub type Logs {}
 

@@ -224,6 +224,9 @@ pub Migrations is db.Schema {
     //
     // The trigger runs once for a statement, and not for each of its 100,000 rows. It counts the
     // whole run again, in one pass with no join, which stale statistics can't make slow.
+    //
+    // A foreign key would lock the account for seconds, so a run of uploads could keep its token
+    // from being replaced.
     db.step(
       "create_finding",
       """
@@ -236,7 +239,7 @@ pub Migrations is db.Schema {
           checked_by text not null,
           notes text not null,
           recorded_at timestamptz not null,
-          account_id bigint not null references account,
+          account_id bigint not null,
           account_name text not null,
           primary key (audit_id, run, number));
         create index finding_by_position on finding (audit_id, run, position, number);

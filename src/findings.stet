@@ -2,10 +2,12 @@
 // latest is the one that counts.
 import error
 import json { Json }
+import sha256
 import sql { Row }
 import server/db { Page, Tx }
 import server/http { Request }
 import server/owned
+import server/repeats
 import server/row
 import server/sheets
 import server/verbs { Verbs }
@@ -17,8 +19,10 @@ import ./sizes { SampleSize }
 pub fn add_routes(edit router: http.Router<Bearer>) {
   router.stream("GET /audits/:id/samples/:run/checklist.csv", download_checklist)
   router.query("GET /audits/:id/samples/:run/findings", list_findings)
-  router.with(http.Options { max_body: 16 << 20 }, group => {
-    group.change_after("POST /audits/:id/samples/:run/findings", read_upload, record)
+
+  // Just writing out the largest upload's statement can take longer than the usual 250 ms.
+  router.with(http.Options { max_body: 16 << 20, cpu: 2s, time_limit: 60s }, group => {
+    group.write("POST /audits/:id/samples/:run/findings", upload_checklist)
   })
 }
 
@@ -60,7 +64,7 @@ fn list_findings(
 }
 
 // The latest findings of one sample can take over 400 MB, so they're read this many at a time.
-const batch_size = 2000
+const batch_size = 1000
 
 data Latest is Row { position: Int, answer: Answer }
 
@@ -97,14 +101,14 @@ fn download_checklist(auditor: Auditor, edit out: http.Stream, id: Int, run: Int
 
 // ## Uploading
 
-type Effect = repeats | adds | clears_own_no | clears_without_notes
+type Effect = is_repeat | adds | clears_own_no | clears_without_notes
 
 // Returns what a row does. `has_said_no` is whether the uploader has ever recorded a `no` for its
 // position in this run.
 fn effect_of(answer: Answer, latest: Answer?, has_said_no: Bool) -> Effect uses nothing {
   spec clears = latest is some(last) and not last.intact and answer.intact
 
-  claim (result is :repeats) == (latest == answer)
+  claim (result is :is_repeat) == (latest == answer)
   claim (result is :adds)
     == (latest != answer and not (clears and (has_said_no or answer.notes.is_blank())))
 
@@ -115,7 +119,7 @@ fn effect_of(answer: Answer, latest: Answer?, has_said_no: Bool) -> Effect uses 
   }
 
   previous = latest else return :adds
-  if answer == previous { return :repeats }
+  if answer == previous { return :is_repeat }
   if previous.intact or not answer.intact { return :adds }
   if has_said_no { return :clears_own_no }
   if answer.notes.is_blank() { :clears_without_notes } else { :adds }
@@ -123,21 +127,34 @@ fn effect_of(answer: Answer, latest: Answer?, has_said_no: Bool) -> Effect uses 
 
 data Upload { audit_id: Int, run: Int, entries: List<Entry> }
 
-// A sample never changes, so the file is checked against it before the transaction begins.
-fn read_upload(
+// This isn't a `change`, which is serializable. A large upload takes seconds, so there it would
+// lose to each small one that Postgres can't tell apart from it, even for another run.
+fn upload_checklist(
   auditor: Auditor,
-  take _key: http.CallKey,
   request: Request,
   id: Int,
   run: Int,
   file: http.Body,
-) -> Upload {
+) -> Recorded {
+  // A sample never changes, so the file is checked against it before the transaction begins.
   sample = samples.find_sample(auditor, id, run)
-  Upload {
-    audit_id: id,
-    run,
-    entries: request.compute(() => checklist.parse(file.bytes, sample.positions)),
-  }
+  (entries, digest) = request.compute(() => {
+    (checklist.parse(file.bytes, sample.positions), sha256.sha256(file.bytes))
+  })
+
+  upload = Upload { audit_id: id, run, entries }
+  key = request.header("idempotency-key")
+    .map(text => repeats.key(request, auditor.user.owner(), text, digest))
+  db.read_committed(tx => {
+    recorded = match tx.once(key, same => record(auditor, edit same, upload)) {
+      :first(reply) | :repeat(reply) => reply
+      :different => fail error.conflict("That key was for another request.", code: "key_reused")
+      :running => fail repeats.still_running()
+    }
+
+    auditor.user.hold_token(edit tx)
+    recorded
+  })
 }
 
 data Recorded is Json, Row {
@@ -150,7 +167,7 @@ data Recorded is Json, Row {
 fn record(auditor: Auditor, edit tx: Tx, upload: Upload) -> Recorded {
   Upload { audit_id, run, .. } = upload
 
-  // Uploads to one run take turns. One that waits here starts again, with what the other recorded.
+  // Uploads to one run take turns, so this has to come before any other read.
   last_number = row.required(tx.one<Int>("""
     select findings from {access.tallies_to_lock(auditor)}
     where audit_id = {audit_id} and run = {run} for update
@@ -192,7 +209,7 @@ fn new_entries(auditor: Auditor, edit tx: Tx, upload: Upload) -> List<Entry> {
     latest = latest_answers(edit tx, findings, batch.map(entry => entry.position))
     for entry in batch {
       match effect_of(entry.answer, latest.get(entry.position), own_noes.has(entry.position)) {
-        :repeats => {}
+        :is_repeat => {}
         :adds => new.push(entry)
         :clears_own_no => refused.push((entry.row, "an account that never recorded one there"))
         :clears_without_notes => refused.push((entry.row, "notes that say why"))

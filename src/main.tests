@@ -1117,6 +1117,44 @@ test "an upload that's retried under its key doesn't clear a no that came in bet
     _ = upload(bo, ["14,no,,"])
     expect result_of(upload(retrying, ["14,yes,,fine"])) == (1, 1, 0, "open")
     expect history_in(ann) == ["14 true ann", "14 false bo"]
+
+    // The key is Ann's own, and only for that file and that run.
+    expect upload(retrying, ["359,yes,,"]).text_at("code") == "key_reused"
+    expect result_of(upload(bo.with_header("idempotency-key", "k"), ["359,yes,,"]))
+      == (1, 2, 1, "failed")
+    _ = register(ann)
+    wait(2s)
+    expect upload(retrying, ["14,yes,,fine"], "/audits/2/samples/1").text_at("code") == "key_reused"
+  })
+}
+
+// Locks every tally for a second, as a long upload does its own.
+fn keep_uploads_waiting() {
+  with db.Pool = db.new_pool(), db.Db = test_db.of_scene() {
+    db.transaction_no_retry(tx => {
+      _ = tx.all<Int>("select run from tally for update")
+      wait(1s)
+    })
+  }
+}
+
+test "an upload records nothing if its token is replaced while it waits its turn" {
+  with_server(() => {
+    (_, ann, bo) = set_up_sample()
+    (_, late, replaced) = tasks.all(
+      () => keep_uploads_waiting(),
+      () => {
+        wait(200ms)
+        upload(ann, ["14,yes,,"])
+      },
+      () => {
+        wait(600ms)
+        admin().post("/accounts/3/token", "")
+      },
+    )
+
+    expect replaced.status() == 201 and late.text_at("code") == "token_replaced"
+    expect findings_in(bo).is_empty()
   })
 }
 

@@ -2,9 +2,11 @@
 """Runs the largest audits through two copies of the built server that share a database.
 
 The samples are compared with README.md's recipe, which is written out here a second time.
+Then the largest checklists are uploaded, alone and among other uploads.
 """
 import csv
 import hashlib
+import http.client
 import json
 import math
 import os
@@ -13,11 +15,14 @@ import subprocess
 import time
 import urllib.parse
 import urllib.request
+from concurrent.futures import ThreadPoolExecutor
 
 ADMIN_TOKEN = "the-admin-token-for-this-script"
 SEED = "🎲" * 200
 PORTS = [int(os.environ["PORT"]), int(os.environ["PORT"]) + 1]
 MAX_LOG_SIZE, MAX_SAMPLE_SIZE, MAX_CATCH = 2**53 - 1, 100_000, 100
+MAX_UPLOAD = 16 * 2**20
+HEADER = "position (from zero),intact,checked by,notes\r\n"
 MASK = 2**64 - 1
 
 
@@ -80,10 +85,13 @@ def exact_tail(log_size, size, tampered, at_least):
 
 
 def send(token, path, body=None, port=PORTS[0]):
+    """A body that's already text is sent as CSV."""
+    content_type = "text/csv" if isinstance(body, str) else "application/json"
+    text = json.dumps(body) if isinstance(body, dict) else body
     request = urllib.request.Request(
         f"http://127.0.0.1:{port}{path}",
-        data=None if body is None else json.dumps(body).encode(),
-        headers={"authorization": f"Bearer {token}", "content-type": "application/json"},
+        data=None if text is None else text.encode(),
+        headers={"authorization": f"Bearer {token}", "content-type": content_type},
     )
     with urllib.request.urlopen(request, timeout=60) as reply:
         return reply.read().decode("utf-8-sig")
@@ -136,6 +144,77 @@ def check(keeper, auditor, log_size, tampered, positions, confidence):
     assert call(auditor, f"/confidence?{query}")["confidence"] == sample["confidence"]
 
 
+def status_of_size(token, path, size):
+    """Announces a body, and returns the status that comes before it's sent."""
+    connection = http.client.HTTPConnection("127.0.0.1", PORTS[0], timeout=60)
+    headers = {"authorization": f"Bearer {token}", "content-length": str(size)}
+    connection.request("POST", path, headers=headers)
+    return connection.getresponse().status
+
+
+def add_sample(auditor):
+    """Returns the path of a new sample of the largest size, from log 1."""
+    plan = {"log_id": 1, "seed": SEED, "sample_size": MAX_SAMPLE_SIZE, "tampered": 1}
+    audit = f"/audits/{call(auditor, '/audits', {**plan, 'period_seconds': 86_400})['id']}"
+    wait_until(lambda: call(auditor, audit)["runs"])
+    return f"{audit}/samples/1"
+
+
+def filled_in(positions, intact, notes):
+    return HEADER + "".join(f"'{position},{intact},Ann,{notes}\r\n" for position in positions)
+
+
+def upload(auditor, sample, file, port=PORTS[0]):
+    reply = call(auditor, f"{sample}/findings", file, port=port)
+    return reply["recorded"], reply["checked"], reply["not_intact"], reply["outcome"]
+
+
+def check_largest_upload(auditor, positions):
+    sample, size = add_sample(auditor), len(positions)
+    file = filled_in(positions, "yes", "a" * 40)
+    began = time.monotonic()
+    assert upload(auditor, sample, file) == (size, size, 0, "passed")
+    assert time.monotonic() - began < 10
+
+    notes = "=" + "b" * 135
+    file = filled_in(reversed(positions), "no", notes).ljust(MAX_UPLOAD, "\n")
+    assert len(file) == MAX_UPLOAD
+    assert upload(auditor, sample, file) == (size, size, size, "failed")
+    assert status_of_size(auditor, f"{sample}/findings", MAX_UPLOAD + 1) == 413
+    assert status_of_size(auditor, f"{sample}/confirm", 65_537) == 413
+
+    upload(auditor, sample, filled_in(positions[1::2], "no", "short"))
+    sheet = send(auditor, f"{sample}/checklist.csv")
+    rows = list(csv.reader(sheet.splitlines()))[1:]
+    assert [int(row[0].lstrip("'")) for row in rows] == positions
+    pair = [["no", "Ann", f"'{notes}"], ["no", "Ann", "short"]]
+    assert [row[1:] for row in rows] == pair * (size // 2)
+    assert upload(auditor, sample, sheet) == (0, size, size, "failed")
+
+
+def check_uploads_at_once(auditor, positions):
+    """Large uploads get through, while both copies keep taking small ones for another run."""
+    *large, busy = [add_sample(auditor) for _ in range(4)]
+    file, size = filled_in(positions, "yes", "a" * 40), len(positions)
+
+    def upload_one(i):
+        return upload(auditor, busy, filled_in([positions[i]], "yes", ""), PORTS[i % 2])
+
+    with ThreadPoolExecutor(12) as pool:
+        # The last run is sent the same file twice.
+        sent = [
+            pool.submit(upload, auditor, sample, file, PORTS[i % 2])
+            for i, sample in enumerate(large + large[-1:])
+        ]
+        small = []
+        while not all(each.done() for each in sent):
+            small += pool.map(upload_one, range(len(small), len(small) + 8))
+
+    results = sorted(each.result() for each in sent)
+    assert results == [(recorded, size, 0, "passed") for recorded in [0, size, size, size]]
+    assert sorted(small) == [(1, i + 1, 0, "open") for i in range(len(small))]
+
+
 # The example in the paper that defines SipHash.
 assert siphash24(bytes(range(16)), bytes(range(15))) == 0xA129CA6149BE45E5
 
@@ -153,6 +232,8 @@ try:
     positions = draw(SEED, MAX_LOG_SIZE, MAX_SAMPLE_SIZE)
     confidence = binomial_tail(MAX_SAMPLE_SIZE, tampered / MAX_LOG_SIZE, MAX_CATCH)
     check(keeper, auditor, MAX_LOG_SIZE, tampered, positions, confidence)
+    check_largest_upload(auditor, positions)
+    check_uploads_at_once(auditor, positions)
 
     # Here the sample is two fifths of the log, so each draw changes the odds of the next.
     positions = draw(SEED, 250_000, MAX_SAMPLE_SIZE)
