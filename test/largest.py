@@ -4,6 +4,7 @@
 The samples are compared with README.md's recipe, which is written out here a second time.
 Then the largest checklists are uploaded, alone and among other uploads.
 """
+import contextlib
 import csv
 import hashlib
 import http.client
@@ -215,18 +216,28 @@ def check_uploads_at_once(auditor, positions):
     assert sorted(small) == [(1, i + 1, 0, "open") for i in range(len(small))]
 
 
-# The example in the paper that defines SipHash.
-assert siphash24(bytes(range(16)), bytes(range(15))) == 0xA129CA6149BE45E5
+@contextlib.contextmanager
+def two_servers():
+    """Starts both copies, and gives a keeper's token and an auditor's."""
+    servers = [
+        subprocess.Popen(
+            [os.environ["PROGRAM"]], env={**os.environ, "PORT": str(port), "ADMIN_TOKEN": ADMIN_TOKEN}
+        )
+        for port in PORTS
+    ]
+    try:
+        wait_until(lambda: all(is_up(port) for port in PORTS))
+        yield add_account("keeper"), add_account("auditor")
+    finally:
+        for server in servers:
+            server.terminate()
+        for server in servers:
+            server.wait()
 
-servers = [
-    subprocess.Popen(
-        [os.environ["PROGRAM"]], env={**os.environ, "PORT": str(port), "ADMIN_TOKEN": ADMIN_TOKEN}
-    )
-    for port in PORTS
-]
-try:
-    wait_until(lambda: all(is_up(port) for port in PORTS))
-    keeper, auditor = add_account("keeper"), add_account("auditor")
+
+def check_all(keeper, auditor):
+    # The example in the paper that defines SipHash.
+    assert siphash24(bytes(range(16)), bytes(range(15))) == 0xA129CA6149BE45E5
 
     tampered = MAX_LOG_SIZE // 1000
     positions = draw(SEED, MAX_LOG_SIZE, MAX_SAMPLE_SIZE)
@@ -242,8 +253,8 @@ try:
 
     # Drawing a whole log takes the most hashes, since the last few positions are rarely hit.
     check(keeper, auditor, MAX_SAMPLE_SIZE, MAX_CATCH, list(range(MAX_SAMPLE_SIZE)), 1)
-finally:
-    for server in servers:
-        server.terminate()
-    for server in servers:
-        server.wait()
+
+
+if __name__ == "__main__":
+    with two_servers() as tokens:
+        check_all(*tokens)
