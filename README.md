@@ -1,6 +1,6 @@
 # Seeded tamper spot checks
 
-An HTTP service on Postgres for a team that can't re-verify every entry of an append-only log. A log's *keeper* reports its size, and an *auditor* registers an audit with a seed, a sample size and a period. At each run the service stores a sample of positions to check, with the chance that it catches tampering. Another auditor can redraw the sample to confirm it, and download it as a checklist.
+An HTTP service on Postgres for a team that can't re-verify every entry of an append-only log. A log's *keeper* reports its size, and an *auditor* registers an audit with a seed, a sample size and a period. At each run the service stores a sample of positions to check, with the chance that it catches tampering. Another auditor can redraw the sample to confirm it, and download it as a checklist. When that comes back filled in, the service keeps its findings, and says whether the sample passed.
 
 ## Running it
 `stet build` writes the server to tmp/main. It needs Postgres 14 or later, and makes its own tables. Any number of copies can share the database.
@@ -20,9 +20,10 @@ To try it on a development database, start it with `kit/bin/with-database tmp/ma
     api "$kim" /logs --json '{"name": "payments", "size": 1000}'
     api "$ann" /audits --json '{"log_id": 1, "seed": "2027-Q1", "sample_size": 5, "period_seconds": 86400, "tampered": 100}'
     sleep 2
-    api "$ann" /audits/1/samples/1    # …"confidence":0.410167818,"positions":[14,359,417,469,677]}
+    api "$ann" /audits/1/samples/1    # …"confidence":0.410167818,…"positions":[14,359,417,469,677]}
     api "$ann" /audits/1/samples/1/confirm --json '{"seed": "2027-Q1", "log_size": 1000}'    # {"confirmed":true}
-    api "$ann" /audits/1/samples/1/checklist.csv
+    api "$ann" /audits/1/samples/1/checklist.csv > list.csv    # Fill it in, and send it back:
+    api "$ann" /audits/1/samples/1/findings -H 'Content-Type: text/csv' --data-binary @list.csv
 
 For a real audit, use a random seed. Anyone who guesses it knows which entries won't be checked.
 
@@ -35,11 +36,13 @@ For a real audit, use a random seed. Anyone who guesses it knows which entries w
 | `PUT /logs/:id/size` | its keeper | `size` |
 | `GET /logs`, `GET /logs/:id` | its keeper, auditors | The last size reported, and when |
 | `POST /audits` | auditors | `log_id`, `seed`, `sample_size`, `period_seconds`, `tampered`, and optionally `catch_at_least` |
-| `GET /audits`, `GET /audits/:id` | auditors | The plan, its number of `runs` and its `next_run_at` |
+| `GET /audits`, `GET /audits/:id` | auditors | The plan, its `next_run_at`, and its numbers of `runs`, `open_runs` and `failed_runs` |
 | `POST /audits/:id/stop` | its auditor, staff | Ends the runs, and keeps the samples |
-| `GET /audits/:id/samples` | auditors | The samples without their positions, newest first |
-| `GET /audits/:id/samples/:run` | auditors | One sample. Runs count from 1, and positions from 0 |
-| `GET /audits/:id/samples/:run/checklist.csv` | auditors | A row to fill in for each position |
+| `GET /audits/:id/samples` | auditors | The samples without their positions, newest first. `?outcome=` picks the `open`, `passed` or `failed` ones |
+| `GET /audits/:id/samples/:run` | auditors | One sample, with its `checked`, `not_intact` and `outcome`. Runs count from 1, and positions from 0 |
+| `GET /audits/:id/samples/:run/checklist.csv` | auditors | A row for each position, with its latest finding filled in |
+| `POST /audits/:id/samples/:run/findings` | auditors | A filled-in checklist. Gives the number `recorded`, and `checked`, `not_intact` and `outcome` |
+| `GET /audits/:id/samples/:run/findings` | auditors | Every finding, oldest first: `position`, `intact`, `checked_by`, `notes`, `recorded_at`, and the uploader's `account_id` and `account_name` |
 | `POST /audits/:id/samples/:run/confirm` | auditors | Whether this `seed` and `log_size` give the stored positions |
 | `POST /redraw` | auditors | The positions for a `seed`, `log_size` and `sample_size` |
 | `GET /confidence` | auditors | The confidence for `?log_size=&sample_size=&tampered=`, and optionally `catch_at_least` |
@@ -49,10 +52,27 @@ A list has up to 100 `items`, and its `next` goes in `?after=`. To retry a write
 
 A log has up to 2^53 − 1 entries, a sample 1 to 100,000 requested positions, and a seed 1 to 200 characters. A period is from a minute to ten years, and `catch_at_least` is from 1 to 100.
 
+## Findings and outcomes
+Upload a checklist as `text/csv` in UTF-8, with the download's header and any of its rows, in any order. It may be up to 16 MiB, and the audit may have stopped. `intact` is `yes`, `no` or blank, `checked by` has up to 100 characters, and `notes` up to 1,000.
+
+A row adds a *finding*, unless its `intact` is blank or it repeats its position's latest finding. The latest is the one that counts. A sample's `checked` is how many positions have a finding, and `not_intact` is how many have `no` as their latest. Its `outcome` is `failed` if any does, `passed` if all are checked, and otherwise `open`.
+
+Changing a `no` to `yes` takes notes, and an account that has never recorded `no` for that position in that run. A row that lacks either gets 409, and any other bad row gets 400, which comes first. A refused upload records nothing, and names its first row at fault, where the header is row 1.
+
+**The service takes the auditor's word for a finding.** It never sees an entry, so `passed` only means that auditors said `yes` to every position. An old copy of a checklist counts as new answers, so download it again before you carry on.
+
 ## The confidence
 Suppose that `tampered` of the log's entries have been changed, by someone who knows neither the seed nor the positions. The confidence is the chance that the sample holds at least `catch_at_least` of them, which is 1 unless you say otherwise. It's the upper tail of the hypergeometric distribution, to nine places. It's never rounded up to 1, but a chance of under half a billionth shows as 0.
 
+**It's only earned once the whole sample is checked.** It stays as it was drawn, so it reads the same for a sample that nobody has looked at. Read it beside `checked` and `outcome`.
+
 It's for the size that the keeper reported. So an audit's confidence can fall as its log grows, even while its samples get larger. With a `sample_size` of 100 and a `tampered` of 1, it's 1 for a log of 50 entries, and 0.1 once that log has 1,000.
+
+## Limits
+- **A keeper's size is taken on trust.** One that's too small hides the log's end from the audit, and raises its confidence. One that's too large can't be taken back.
+- **A size that doesn't change gives the same sample at every run.** So a keeper who learns which entries were checked can hold the size still and tamper with the rest, while the confidence reads the same. Two logs of one size with one seed have the same weakness.
+- **Staff are trusted.** They see every seed and hand out every token, so they can act as a keeper or an auditor, and can add a second account to clear their own `no`. No route lists or disables accounts.
+- **Storage is unbounded,** and no log, sample or finding can be deleted. The largest sample takes 1.4 MB, so one audit that draws it every minute adds 2 GB a day. Each upload can add 100,000 findings.
 
 ## Redrawing a sample without the service
 1. The key is the first 16 bytes of the SHA-256 of the seed, in UTF-8.
@@ -69,16 +89,20 @@ test/largest.py has this in Python.
 - The confidence lies between 0 and 1, and a larger sample never has a lower one, for the same log size, `tampered` and `catch_at_least`. It's 1 exactly when the sample can't miss. If the sample can't catch enough, it's 0.
 - The sample that a run sends to the database has the draw and the confidence that its audit's seed and numbers give, for the log size that's stored with it. The proof starts from the audit and the log that the run holds. That it read the right ones, and that auditors are shown what was stored, is only tested.
 - The time that's worked out for the next run is the first on the audit's schedule after this one began, until the year 10000.
+- An uploaded answer is judged to add a finding unless it repeats the latest, or changes a `no` to `yes` with blank notes or from an account that has said `no` there. So a new `no` is never turned down. Reading the file, finding the latest and the account's own `no`, and storing the result are only tested.
 
 **Checked by the compiler:**
 - A draw depends on nothing but the seed and the two sizes.
 - Only the function that's proved above uses the job's right to write samples.
-- The tables of audits and samples can only be queried by the job, or with an `Auditor` in hand. That a keeper is never admitted as one is checked on each request, and tested.
+- The tables of audits, samples, outcomes and findings can only be queried by the job, or with an `Auditor` in hand. That a keeper is never admitted as one is checked on each request, and tested.
 
 **Checked by the database at each write,** whichever program makes it:
 - A new sample's positions rise, so none is repeated, and they lie within its log size, which is no more than its log has reached. There are as many as its audit asks for, or as the log has if that's fewer.
 - A new sample's confidence is between 0 and 1. It's 1 exactly when the sample can't miss. If the sample can't catch enough, it's 0.
 - A stored sample is never changed or deleted, and no run has two.
+- A finding is for one of its sample's positions, comes after all of its run's earlier ones, and is never changed or deleted.
+- No account changes a `no` to `yes` where it has ever recorded `no`.
+- A sample's `checked`, `not_intact` and `outcome` are counted again from its findings whenever any are added, and a statement that sets them is refused. So it's `passed` only if every position's latest finding is `yes`.
 - An audit's plan never changes, a stopped audit stays stopped, and no audit or log is deleted.
 - A log's size never goes down, its id never changes, and its keeper never has a role that sees seeds.
 - The admin's account has no stored token, which would outlast a change of ADMIN_TOKEN.
@@ -89,5 +113,8 @@ The database can't tell whether the positions are the seed's, which is what conf
 - That a draw follows the recipe above, favors no sample, and ends. The slowest, of a whole log of 100,000, takes about 1.2 million hashes.
 - That runs happen on time, use their own log's last report, and survive crashes and races.
 - That what's stored is what's shown, downloaded and confirmed, and that pages of samples are newest first.
-- That no reply to a keeper depends on a seed or a sample. One scene is played with two different audits, and the keeper's replies from every route are compared. How long a reply takes isn't compared.
+- That a checklist is read as a spreadsheet saves it, that a download has no formula, and that uploading one unchanged records nothing. No real spreadsheet is used.
+- That uploads follow the rules above, by comparing them with a plain model, and that each is recorded whole or not at all, in races and crashes too.
+- That an audit's counts and `?outcome=` agree with its samples.
+- That no reply to a keeper depends on a seed, a sample or a finding. One scene is played with two different audits, and another with two different uploads, and the keeper's replies from every route are compared. How long a reply takes isn't compared.
 - Who may see and do what, and that every route refuses a replaced token, even in a request that had begun to arrive.
