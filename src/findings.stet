@@ -143,8 +143,9 @@ fn upload_checklist(
   })
 
   upload = Upload { audit_id: id, run, entries }
-  key = request.header("idempotency-key")
-    .map(text => repeats.key(request, auditor.user.owner(), text, digest))
+  sent_key = request.header("idempotency-key")
+  if sent_key == "" { fail error.bad_request("idempotency-key can't be empty.") }
+  key = sent_key.map(text => repeats.key(request, auditor.user.owner(), text, digest))
   db.read_committed(tx => {
     recorded = match tx.once(key, same => record(auditor, edit same, upload)) {
       :first(reply) | :repeat(reply) => reply

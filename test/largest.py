@@ -145,11 +145,9 @@ def check(keeper, auditor, log_size, tampered, positions, confidence):
     assert call(auditor, f"/confidence?{query}")["confidence"] == sample["confidence"]
 
 
-def status_of_size(token, path, size):
-    """Announces a body, and returns the status that comes before it's sent."""
+def status_of(token, path, headers, body=None):
     connection = http.client.HTTPConnection("127.0.0.1", PORTS[0], timeout=60)
-    headers = {"authorization": f"Bearer {token}", "content-length": str(size)}
-    connection.request("POST", path, headers=headers)
+    connection.request("POST", path, body, {"authorization": f"Bearer {token}", **headers})
     return connection.getresponse().status
 
 
@@ -181,8 +179,11 @@ def check_largest_upload(auditor, positions):
     file = filled_in(reversed(positions), "no", notes).ljust(MAX_UPLOAD, "\n")
     assert len(file) == MAX_UPLOAD
     assert upload(auditor, sample, file) == (size, size, size, "failed")
-    assert status_of_size(auditor, f"{sample}/findings", MAX_UPLOAD + 1) == 413
-    assert status_of_size(auditor, f"{sample}/confirm", 65_537) == 413
+    assert status_of(auditor, f"{sample}/findings", {"content-length": MAX_UPLOAD + 1}) == 413
+    assert status_of(auditor, f"{sample}/confirm", {"content-length": 65_537}) == 413
+
+    # A scene's client can't send an empty header.
+    assert status_of(auditor, f"{sample}/findings", {"idempotency-key": ""}, HEADER) == 400
 
     upload(auditor, sample, filled_in(positions[1::2], "no", "short"))
     sheet = send(auditor, f"{sample}/checklist.csv")
