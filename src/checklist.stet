@@ -18,6 +18,23 @@ pub data Answer is Row { intact: Bool, checked_by: CheckedBy, notes: Notes }
 // those gets a '.
 fn new_sheet() -> csv.Writer { csv.Writer.for_people(',', [:codes, :words, :words, :words]) }
 
+// The writer leaves a sign alone if only a number's punctuation follows it, as in -$. This says
+// whether text is like that, after any ' marks.
+fn has_bare_sign(text: Str) -> Bool {
+  rest = text[text.skip(0, "'")..]
+  rest.get(0) is some('+' | '-') and csv.unescape_formula("'{rest}").starts_with("'")
+}
+
+fn mark_sign(text: Str) -> Text {
+  if has_bare_sign(text) { "'{text}" } else { text }
+}
+
+// Takes out the marks that the writer and `mark_sign` add.
+fn unmarked(cell: Str) -> Text {
+  text = csv.unescape_formula(cell)
+  if has_bare_sign(text) { copy text.trim_prefix("'") } else { text }
+}
+
 // Excel needs the byte-order mark to show letters outside ASCII.
 pub fn write_header() -> Text {
   var sheet = new_sheet()
@@ -31,7 +48,7 @@ pub fn write_rows(positions: [Int], answers: Map<Int, Answer>) -> Text {
   for position in positions {
     if answers.get(position) is some(answer) {
       intact = if answer.intact { "yes" } else { "no" }
-      sheet.write_row(["{position}", intact, answer.checked_by, answer.notes])
+      sheet.write_row(["{position}", intact, mark_sign(answer.checked_by), mark_sign(answer.notes)])
     } else {
       sheet.write_row(["{position}", "", "", ""])
     }
@@ -103,10 +120,10 @@ fn parse_position(cell: Str) -> Int? { Int.of(try cell.trim_prefix("'").to_u64()
 
 // Returns none if `intact` is blank. A ' that a download adds isn't part of the text.
 fn parse_answer(row: Int, intact_cell: Str, checked_by_cell: Str, notes_cell: Str) -> Answer? {
-  checked_by = CheckedBy.of(csv.unescape_formula(checked_by_cell))
+  checked_by = CheckedBy.of(unmarked(checked_by_cell))
     else fail at_fault(row, "\"checked by\" has over 100 characters")
-  notes = Notes.of(csv.unescape_formula(notes_cell))
-    else fail at_fault(row, "\"notes\" has over 1000 characters")
+  notes =
+    Notes.of(unmarked(notes_cell)) else fail at_fault(row, "\"notes\" has over 1000 characters")
   if intact_cell.is_blank() { return none }
 
   intact = match unicode.trim(intact_cell).lower_ascii() {

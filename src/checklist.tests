@@ -176,3 +176,17 @@ test "so does the longest text, though the download makes it longer" {
     notes: part.repeat(500),
   })
 }
+
+test "so does a sign that no digit follows" {
+  text = each("", "'", "''") + each("+", "-") + each("", ",", ".", "$", "€", "% ", "1")
+  expect_safe_round_trip(Answer { intact: true, checked_by: text, notes: text })
+}
+
+test "a download marks only what a spreadsheet would run or convert, and marks it once" {
+  cells = ["it's fine", "'tis", "12", "007", "-1", "-$", "- a"].map(notes => {
+    row = write_rows([14], Map.of_pairs([(14, Answer { intact: true, checked_by: "", notes })]))
+    csv.rows(row, ',')[0][3]
+  })
+
+  expect cells == ["it's fine", "'tis", "12", "'007", "'-1", "'-$", "'- a"]
+}
