@@ -1,7 +1,7 @@
 # Notes
 
 ## Open questions about the spec
-None.
+- Should a keeper be told how their own log stands? The ticket for `standing` and `passed_size` gives them to "a log", but both depend on samples and findings, which rule 6 keeps from a keeper. So only auditors and staff get them.
 
 ## Rules that must always hold
 1. A sample never holds the same position twice, and every position lies within the log.
@@ -18,6 +18,8 @@ None.
 12. A sample is `passed` only if every one of its positions has `yes` as its latest finding.
 13. A refused upload records nothing, and uploads that arrive together act as if one came first.
 14. No cell of a checklist runs as a formula, and uploading a current download unchanged records nothing.
+15. A log is never `passed` while any of its samples is open or failed.
+16. A log's `standing` and `passed_size` come from its own samples, and never from another log's.
 
 ## Other rules
 - "Caught at least a stated number" takes two numbers. `tampered` is how many entries are supposed to be bad, and `catch_at_least` is how many of those the sample has to hold, which is 1 unless it's given.
@@ -51,3 +53,4 @@ None.
 - A download shows the findings as they were when it began. If it's over 16 MiB, it has to be uploaded in parts.
 - An empty `?outcome=` filters nothing.
 - Uploads have their own idempotency keys, so one that was used on another route counts as new there.
+- Every reply to a keeper leaves out `standing` and `passed_size`, even for a new log. A keeper who filters by a standing gets 403, whatever their logs hold. An unknown one still gets 400, and an empty one filters nothing.
