@@ -100,6 +100,16 @@ pub Auditor is verbs.Caller<Bearer> {
   }
 }
 
+// For a route that keepers may call too, and that shows auditors more.
+pub fn User.as_auditor(self) -> Auditor? {
+  claim if @caller.role == Int(Role.keeper) { result is none }
+  claim if @caller.role == Int(Role.auditor) or @caller.role == Int(Role.staff) {
+    result is not none
+  }
+
+  if @caller.role >= auditor_rank { Auditor { user: self } } else { none }
+}
+
 pub check Staff { caller: http.Staff<Bearer> }
 
 pub Staff is verbs.Caller<Bearer> {

@@ -291,5 +291,9 @@ pub Migrations is db.Schema {
     ),
     db_rules.on_update("finding_is_final", "finding", "false"),
     db_rules.on_delete("finding_is_kept", "finding", "false"),
+    db.step(
+      "index_audit_by_log",
+      "create index concurrently if not exists audit_by_log on audit (log_id)",
+    ),
   ]
 }

@@ -1,5 +1,6 @@
 // The logs that are audited. Their entries stay with their keepers, who only report their sizes.
 import error
+import format
 import json { Json }
 import sql { Row }
 import server/db { Page, Tx }
@@ -8,7 +9,7 @@ import server/owned
 import server/row
 import server/row_ids { Id }
 import server/verbs { Verbs }
-import ./access { Bearer, Logs, User }
+import ./access { Auditor, Bearer, Logs, User }
 import ./sizes { LogSize }
 
 pub fn add_routes(edit router: http.Router<Bearer>) {
@@ -26,6 +27,47 @@ pub data KeptLog is Json, Row {
   reported_at: Moment,
 }
 
+type Standing = failed | open | passed | unaudited
+Standing is Json
+Standing is Row
+
+// A log, and how its spot checks stand.
+data Assessed is Row { log: KeptLog, standing: Standing, passed_size: LogSize? }
+
+fn assessed_logs(auditor: Auditor) -> sql.Rows<Assessed> {
+  (audits, tallies) = (access.audits(auditor), access.tallies(auditor))
+
+  // The outcomes' names sort from worst to best, so the least of them is the standing. A log only
+  // grows, so of an audit's passed runs, the last has the largest size. That leaves a few lookups
+  // by index for each audit, however many runs it has.
+  //
+  // With `outcome = 'passed'`, Postgres may go by the primary key, and read every later run.
+  """
+    select log.*,
+      (select coalesce(min((select min(outcome) from {tallies} where audit_id = audit.id)), 'unaudited')
+        from {audits} where log_id = log.id) as standing,
+      (select max((
+          select log_size from {access.samples(auditor)} where audit_id = audit.id and run = (
+            select run from {tallies} where audit_id = audit.id and outcome >= 'passed'
+            order by outcome desc, run desc limit 1)))
+        from {audits} where log_id = log.id) as passed_size
+    from {access.visible_logs(auditor.user)}
+    """
+}
+
+// The last two fields depend on samples and findings, so they're left out for a keeper.
+data ShownLog is Json {
+  log: format.Flat<KeptLog>,
+  standing: Standing? = none,
+  passed_size: LogSize?? = none,
+}
+
+fn KeptLog.shown(self) -> ShownLog { ShownLog { log: format.Flat(self) } }
+
+fn Assessed.shown(self) -> ShownLog {
+  ShownLog { log: format.Flat(@log), standing: @standing, passed_size: some(@passed_size) }
+}
+
 type Name = Text where 1 <= it.char_count() <= 100
 data NewLog is Json { name: Name, size: LogSize }
 
@@ -38,12 +80,21 @@ fn add_log(keeper: User, edit tx: Tx, new: NewLog) -> Created<KeptLog> {
   Created(added else fail error.conflict("You have a log with that name.", code: "name_taken"))
 }
 
-fn list_logs(user: User, paging: owned.Wanted<100>) -> Page<KeptLog> {
-  db.page<KeptLog>(access.visible_logs(user), "id", paging.page())
+fn list_logs(user: User, paging: owned.Wanted<100>) -> Page<ShownLog> {
+  auditor = user.as_auditor() else {
+    own = db.page<KeptLog>(access.visible_logs(user), "id", paging.page())
+    return Page { items: own.items.map(log => log.shown()), next: own.next }
+  }
+
+  page = db.page<Assessed>(assessed_logs(auditor), "id", paging.page())
+  Page { items: page.items.map(log => log.shown()), next: page.next }
 }
 
-fn show_log(user: User, id: Int) -> KeptLog {
-  error.found(db.find<KeptLog>(access.visible_logs(user), id))
+fn show_log(user: User, id: Int) -> ShownLog {
+  auditor = user.as_auditor()
+    else return error.found(db.find<KeptLog>(access.visible_logs(user), id)).shown()
+
+  error.found(db.find<Assessed>(assessed_logs(auditor), id)).shown()
 }
 
 data Report is Json { size: LogSize }

@@ -708,6 +708,90 @@ test "samples that an earlier release stored take findings" {
   })
 }
 
+// ## Standings
+
+// Returns a log's `standing` and `passed_size`, which have to be the same alone and in the list.
+fn standing_of(auditor: TestClient, id: Int) -> Text {
+  log = auditor.get("/logs/{id}")
+  expect auditor.get("/logs").json_at("items.{id - 1}") == log.body
+  "{log.text_at("standing")} {log.json_at("passed_size")}"
+}
+
+// Registers a daily audit, and waits for its first run. Returns that sample's path.
+fn audit_daily(auditor: TestClient, log_id: Int, sample_size: Int) -> Text {
+  id = register(auditor, Plan { log_id, sample_size, period_seconds: 86_400 }).int_at("id")
+  sample = "/audits/{id}/samples/1"
+  expect becomes_true(5s, () => auditor.get(sample).status() == 200)
+  sample
+}
+
+test "a log's standing follows the samples of all of its audits" {
+  with_server(() => {
+    (kim, ann) = set_up_log(1000)
+    bo = add_account("bo", :auditor)
+    _ = (add_log(kim, 1000, "refunds"), add_log(kim, 0, "empty"))
+    for id in 1..=3 { expect standing_of(ann, id) == "unaudited null" }
+
+    anns = audit_daily(ann, log_id: 1, sample_size: 5)
+    expect standing_of(ann, 1) == "open null"
+    _ = upload(ann, [14, 359, 417, 469, 677].map(position => "{position},yes,Ann,"), anns)
+    expect standing_of(ann, 1) == "passed 1000" and standing_of(ann, 2) == "unaudited null"
+
+    expect report_size(kim, 1200).status() == 200 and standing_of(ann, 1) == "passed 1000"
+    bos = audit_daily(bo, log_id: 1, sample_size: 2)
+    expect ann.get(bos).json_at("positions") == "[69,342]" and standing_of(ann, 1) == "open 1000"
+    _ = upload(bo, ["69,yes,Bo,", "342,yes,Bo,"], bos)
+    expect standing_of(ann, 1) == "passed 1200"
+
+    _ = upload(bo, ["69,no,Bo,hash differs"], bos)
+    expect standing_of(ann, 1) == "failed 1000"
+    expect bo.post("/audits/2/stop", "").status() == 200 and standing_of(ann, 1) == "failed 1000"
+    _ = upload(ann, ["14,no,Ann,entry missing"], anns)
+    expect standing_of(ann, 1) == "failed null"
+
+    _ = upload(ann, ["69,yes,Ann,wrong key was used"], bos)
+    expect standing_of(ann, 1) == "failed 1200"
+    _ = upload(bo, ["14,yes,Bo,found in the archive"], anns)
+    expect standing_of(ann, 1) == "passed 1200"
+
+    _ = audit_daily(ann, log_id: 3, sample_size: 5)
+    for reader in [ann, admin()] {
+      expect [1, 2, 3].map(id => standing_of(reader, id))
+        == ["passed 1200", "unaudited null", "passed 0"]
+      expect reader.get("/logs/4").status() == 404
+    }
+  })
+}
+
+test "a log whose only audit hasn't drawn yet is unaudited" {
+  with_server(() => {
+    (_, ann) = set_up_log(1000)
+    expect refusal("insert into audit values (1, 1, 3, 'a', 5, 600, 100, 1, 0, now() + '10m')")
+      is none
+    expect standing_of(ann, 1) == "unaudited null"
+    move_clock(10m)
+    wait_for_runs(ann, 1)
+    expect standing_of(ann, 1) == "open null"
+  })
+}
+
+test "samples that an earlier release stored count toward their log's standing" {
+  with_old_samples(() => { expect standing_of(admin(), 1) == "open 0" })
+}
+
+test "a keeper's log has neither its standing nor its passed size" {
+  with_server(() => {
+    (kim, ann) = (add_account("kim", :keeper), add_account("ann", :auditor))
+    added = add_log(kim, 2).body
+    _ = json.decode_strict<logs.KeptLog>(added)
+    _ = upload(ann, ["0,yes,,", "1,yes,,"], audit_daily(ann, log_id: 1, sample_size: 2))
+
+    expect kim.get("/logs/1").body == added and kim.get("/logs").json_at("items.0") == added
+    expect ann.get("/logs/1").body == added.replace("\}", `,"standing":"passed","passed_size":2}`)
+    _ = json.decode_strict<logs.KeptLog>(report_size(kim, 3).body)
+  })
+}
+
 // ## Redrawing
 
 fn confirm(auditor: TestClient, seed: Str, log_size: Int, run: Int = 1) -> Reply {
