@@ -80,13 +80,18 @@ fn add_log(keeper: User, edit tx: Tx, new: NewLog) -> Created<KeptLog> {
   Created(added else fail error.conflict("You have a log with that name.", code: "name_taken"))
 }
 
-fn list_logs(user: User, paging: owned.Wanted<100>) -> Page<ShownLog> {
+data Filter is http.Query { standing: Standing? }
+
+fn list_logs(user: User, filter: Filter, paging: owned.Wanted<100>) -> Page<ShownLog> {
   auditor = user.as_auditor() else {
+    if filter.standing is not none { fail error.forbidden() }
     own = db.page<KeptLog>(access.visible_logs(user), "id", paging.page())
     return Page { items: own.items.map(log => log.shown()), next: own.next }
   }
 
-  page = db.page<Assessed>(assessed_logs(auditor), "id", paging.page())
+  var rows = assessed_logs(auditor)
+  if filter.standing is some(standing) { rows = rows.where("standing = {standing}") }
+  page = db.page<Assessed>(rows, "id", paging.page())
   Page { items: page.items.map(log => log.shown()), next: page.next }
 }
 

@@ -717,6 +717,19 @@ fn standing_of(auditor: TestClient, id: Int) -> Text {
   "{log.text_at("standing")} {log.json_at("passed_size")}"
 }
 
+data ListedLog is Json { id: Int }
+data LogListing is Json { items: List<ListedLog>, next: Text? }
+
+// Returns the ids on each page of logs.
+fn pages_of_logs(caller: TestClient, query: Str) -> List<List<Int>> {
+  var pages = List<List<Int>>(), after = ""
+  loop {
+    page = json.decode<LogListing>(caller.get("/logs?{query}&after={after}").body)
+    pages.push(page.items.map(item => item.id))
+    after = page.next else return pages
+  }
+}
+
 // Registers a daily audit, and waits for its first run. Returns that sample's path.
 fn audit_daily(auditor: TestClient, log_id: Int, sample_size: Int) -> Text {
   id = register(auditor, Plan { log_id, sample_size, period_seconds: 86_400 }).int_at("id")
@@ -731,9 +744,12 @@ test "a log's standing follows the samples of all of its audits" {
     bo = add_account("bo", :auditor)
     _ = (add_log(kim, 1000, "refunds"), add_log(kim, 0, "empty"))
     for id in 1..=3 { expect standing_of(ann, id) == "unaudited null" }
+    expect pages_of_logs(ann, "standing=unaudited") == [[1, 2, 3]]
+    expect pages_of_logs(ann, "standing=failed") == [[]]
+    expect ann.get("/logs?standing=bad").status() == 400
 
     anns = audit_daily(ann, log_id: 1, sample_size: 5)
-    expect standing_of(ann, 1) == "open null"
+    expect standing_of(ann, 1) == "open null" and pages_of_logs(ann, "standing=open") == [[1]]
     _ = upload(ann, [14, 359, 417, 469, 677].map(position => "{position},yes,Ann,"), anns)
     expect standing_of(ann, 1) == "passed 1000" and standing_of(ann, 2) == "unaudited null"
 
@@ -747,7 +763,7 @@ test "a log's standing follows the samples of all of its audits" {
     expect standing_of(ann, 1) == "failed 1000"
     expect bo.post("/audits/2/stop", "").status() == 200 and standing_of(ann, 1) == "failed 1000"
     _ = upload(ann, ["14,no,Ann,entry missing"], anns)
-    expect standing_of(ann, 1) == "failed null"
+    expect standing_of(ann, 1) == "failed null" and pages_of_logs(ann, "standing=failed") == [[1]]
 
     _ = upload(ann, ["69,yes,Ann,wrong key was used"], bos)
     expect standing_of(ann, 1) == "failed 1200"
@@ -758,6 +774,9 @@ test "a log's standing follows the samples of all of its audits" {
     for reader in [ann, admin()] {
       expect [1, 2, 3].map(id => standing_of(reader, id))
         == ["passed 1200", "unaudited null", "passed 0"]
+      expect pages_of_logs(reader, "standing=passed&limit=1") == [[1], [3]]
+      expect pages_of_logs(reader, "standing=unaudited") == [[2]]
+      expect pages_of_logs(reader, "standing=&limit=2") == [[1, 2], [3]]
       expect reader.get("/logs/4").status() == 404
     }
   })
@@ -776,7 +795,9 @@ test "a log whose only audit hasn't drawn yet is unaudited" {
 }
 
 test "samples that an earlier release stored count toward their log's standing" {
-  with_old_samples(() => { expect standing_of(admin(), 1) == "open 0" })
+  with_old_samples(() => {
+    expect standing_of(admin(), 1) == "open 0" and pages_of_logs(admin(), "standing=open") == [[1]]
+  })
 }
 
 test "a keeper's log has neither its standing nor its passed size" {
@@ -789,6 +810,18 @@ test "a keeper's log has neither its standing nor its passed size" {
     expect kim.get("/logs/1").body == added and kim.get("/logs").json_at("items.0") == added
     expect ann.get("/logs/1").body == added.replace("\}", `,"standing":"passed","passed_size":2}`)
     _ = json.decode_strict<logs.KeptLog>(report_size(kim, 3).body)
+  })
+}
+
+const standings: List<Text> = ["failed", "open", "passed", "unaudited"]
+
+test "a keeper can't filter their logs by standing" {
+  with_server(() => {
+    (kim, _) = set_up_log(1000)
+    _ = (add_log(add_account("lee", :keeper), 5), add_log(kim, 5, "refunds"))
+    for standing in standings { expect kim.get("/logs?standing={standing}").status() == 403 }
+    expect kim.get("/logs?standing=bad").status() == 400
+    expect pages_of_logs(kim, "standing=&limit=1") == [[1], [3]]
   })
 }
 
@@ -1553,6 +1586,7 @@ fn set_up_keeper(name: Str) -> Customer {
   expect becomes_true(5s, () => auditor.get(sample).status() == 200)
   position = auditor.get(sample).int_at("positions.0")
   expect upload(auditor, ["{position},no,,the notes for {name}"], sample).status() == 200
+  _ = auditor.get("/logs?standing=passed")
   _ = auditor.get("{sample}/findings")
   _ = auditor.get("{sample}/checklist.csv")
   _ = auditor.post("{sample}/confirm", `{"seed":"a guess","log_size":1000}`)
@@ -1631,5 +1665,6 @@ test "no reply to a keeper depends on a finding" {
     _ = upload(kim, ["1,yes,Ann,"])
     _ = report_size(kim, 3)
     worlds.also_get(["/audits/1/samples?outcome=failed"])
+    worlds.also_get(standings.map(standing => "/logs?standing={standing}"))
   })
 }
