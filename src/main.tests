@@ -1129,6 +1129,119 @@ test "findings agree with the model, as auditors argue over the last position" (
   }))
 }
 
+// ## A model of standings
+// Log 1 has audit 2, log 2 has audits 1 and 3, and log 3 has none. A sample has at most one
+// position, so one row decides it.
+
+const audited_logs: List<Int> = [2, 1, 2]
+
+// An answer is for the sample at that index, in the order that they were drawn, counting round.
+type Event = grow(LogIndex) | pass_ten_minutes | stop(AuditIndex) | answer(u8, Bool)
+type Events = List<Event> where it.size <= 12
+data ModeledSample { log_id: Int, path: Text, log_size: Int, outcome: samples.Outcome }
+
+// Follows the ticket's words.
+fn model_standing(own: [ModeledSample]) -> Text {
+  standing = if own.any(sample => sample.outcome is :failed) {
+    "failed"
+  } else if own.any(sample => sample.outcome is :open) {
+    "open"
+  } else if not own.is_empty() {
+    "passed"
+  } else {
+    "unaudited"
+  }
+
+  passed_sizes = own.filter(sample => sample.outcome is :passed).map(sample => sample.log_size)
+  if passed_sizes.max() is some(size) { "{standing} {size}" } else { "{standing} null" }
+}
+
+fn model_run(run: Int, log_sizes: [Int], stopped: Set<Int>) -> List<ModeledSample> {
+  [0, 1, 2].filter(audit => not stopped.has(audit)).map(audit => {
+    log_size = log_sizes[audited_logs[audit] - 1]
+    ModeledSample {
+      log_id: audited_logs[audit],
+      path: "/audits/{audit + 1}/samples/{run}",
+      log_size,
+      outcome: if log_size == 0 { :passed } else { :open },
+    }
+  })
+}
+
+fn expect_standings(auditor: TestClient, drawn: [ModeledSample]) {
+  expected = [1, 2, 3].map(id => model_standing(drawn.filter(sample => sample.log_id == id)))
+  expect [1, 2, 3].map(id => standing_of(auditor, id)) == expected
+  for standing in standings {
+    ids = [1, 2, 3].filter(id => expected[id - 1].starts_with(standing))
+    expect pages_of_logs(auditor, "standing={standing}") == [ids]
+  }
+}
+
+fn compare_standings_with_model(events: [Event]) {
+  with_server(() => {
+    (kim, ann) = set_up_log(0)
+    bo = add_account("bo", :auditor)
+    _ = (add_log(kim, 100, "refunds"), add_log(kim, 200, "fees"))
+    for log_id in audited_logs { _ = register(ann, Plan { log_id, sample_size: 1 }) }
+    wait(2s)
+
+    var log_sizes = [0, 100], runs = 1, stopped = Set<Int>()
+    var drawn = model_run(runs, log_sizes, stopped)
+    for event in events {
+      match event {
+        :grow(log) => {
+          log_sizes[log] += 1
+          body = json.object().put("size", log_sizes[log]).finish()
+          expect kim.put("/logs/{log + 1}/size", body).status() == 200
+        }
+        :pass_ten_minutes => {
+          move_clock(10m)
+          wait(2s)
+          runs += 1
+          drawn.append(model_run(runs, log_sizes, stopped))
+        }
+        :stop(audit) => {
+          expect ann.post("/audits/{audit + 1}/stop", "").status() == 200
+          stopped.add(audit)
+        }
+        :answer(index, intact) => {
+          edit sample = drawn[Int(index) % drawn.size]
+          position = sampling.draw("2027-Q1", sample.log_size, 1).first() else continue
+          (by, word) = if intact { (bo, "yes") } else { (ann, "no") }
+          expect upload(by, ["{position},{word},,why"], sample.path).status() == 200
+          sample.outcome = if intact { :passed } else { :failed }
+        }
+      }
+
+      expect_standings(ann, drawn)
+    }
+  })
+}
+
+test "a log's passed size falls back to an earlier run, and one open run keeps it from passing" {
+  compare_standings_with_model([
+    :answer(0, true),
+    :stop(2),
+    :grow(1),
+    :pass_ten_minutes,
+    :grow(1),
+    :grow(0),
+    :pass_ten_minutes,
+    :answer(5, true),
+    :answer(3, true),
+    :answer(5, false),
+    :answer(3, false),
+    :answer(6, true),
+    :answer(3, true),
+    :answer(5, true),
+    :answer(2, true),
+  ])
+}
+
+test "standings agree with the model, whatever is drawn and found" (events: Events) {
+  compare_standings_with_model(events)
+}
+
 // ## Failures
 
 fn stored_runs() -> List<List<Text?>> {
@@ -1209,6 +1322,30 @@ test "uploads that arrive together each see all of those before them" {
     for i, found in findings_in(ann) {
       expect results[positions.find(found.position) else panic("it's in the sample")].1 == i + 1
     }
+  })
+}
+
+test "uploads for several of a log's samples at once all count toward its standing" {
+  with_server(() => {
+    (kim, ann) = set_up_log(1000)
+    paths = [1000, 1001, 1002, 1003].map(size => {
+      _ = report_size(kim, size)
+      audit_daily(ann, log_id: 1, sample_size: 1)
+    })
+
+    // Each uploader reads the log, and then the samples. No upload undoes a pass.
+    seen = tasks.map_index(4, i => {
+      _ = upload(ann, ["{ann.get(paths[i]).int_at("positions.0")},yes,,"], paths[i])
+      log = ann.get("/logs/1")
+      expect log.int_at("passed_size") >= 1000 + i
+      if log.text_at("standing") == "passed" {
+        expect paths.all(path => ann.get(path).text_at("outcome") == "passed")
+      }
+
+      log.text_at("standing")
+    })
+
+    expect seen.has("passed") and standing_of(ann, 1) == "passed 1003"
   })
 }
 
