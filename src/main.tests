@@ -1242,6 +1242,17 @@ test "standings agree with the model, whatever is drawn and found" (events: Even
   compare_standings_with_model(events)
 }
 
+// Events that are drawn freely seldom reach a second run.
+test "standings agree with the model, as several runs are answered" (
+  stopped: AuditIndex,
+  answers: [(u8, Bool); 12],
+) {
+  next_run: List<Event> = [:grow(0), :grow(1), :pass_ten_minutes]
+  compare_standings_with_model(
+    next_run + next_run + [Event.stop(stopped)] + answers.map(it => Event.answer(it.0, it.1))
+  )
+}
+
 // ## Failures
 
 fn stored_runs() -> List<List<Text?>> {
