@@ -34,7 +34,7 @@ For a real audit, use a random seed. Anyone who guesses it knows which entries w
 | `POST /accounts/:id/token` | staff | A new token, which ends the last one. Account 1 is the admin's and gets 409, so to replace that token, change ADMIN_TOKEN and restart every copy |
 | `POST /logs` | a keeper | `name`, `size` |
 | `PUT /logs/:id/size` | its keeper | `size` |
-| `GET /logs`, `GET /logs/:id` | its keeper, auditors | The last size reported, and when |
+| `GET /logs`, `GET /logs/:id` | its keeper, auditors | The last size reported, and when. Auditors also get its `standing` and `passed_size`, and can filter the list by `?standing=` |
 | `POST /audits` | auditors | `log_id`, `seed`, `sample_size`, `period_seconds`, `tampered`, and optionally `catch_at_least` |
 | `GET /audits`, `GET /audits/:id` | auditors | The plan, its `next_run_at`, and its numbers of `runs`, `open_runs` and `failed_runs` |
 | `POST /audits/:id/stop` | its auditor, staff | Ends the runs, and keeps the samples |
@@ -60,6 +60,17 @@ A row adds a *finding*, unless its `intact` is blank or it repeats its position'
 Changing a `no` to `yes` takes notes, and an account that has never recorded `no` for that position in that run. A row that lacks either gets 409, and any other bad row gets 400, which comes first. A refused upload records nothing, and names its first row at fault, where the header is row 1.
 
 **The service takes the auditor's word for a finding.** It never sees an entry, so `passed` only means that auditors said `yes` to every position. An old copy of a checklist counts as new answers, so download it again before you carry on.
+
+## How a log stands
+Auditors and staff see two more fields on a log. They cover every sample of every audit of that log, stopped audits included, and change as soon as a sample is stored or an upload is recorded.
+- `standing` is `failed` if any of those samples has failed, or else `open` if any is open, or else `passed`. A log with no sample is `unaudited`, even if it has an audit that hasn't drawn yet.
+- `passed_size` is the largest `log_size` among the samples that have passed, or null if none has. Beside `size`, it shows how much the log has grown since a spot check last passed. A sample that then gets a `no` no longer counts.
+
+`GET /logs?standing=failed` lists only the logs with that standing. An unknown standing gets 400, and an empty one filters nothing.
+
+**`passed` speaks only of the sampled positions.** It says nothing of the log's other entries, even those below `passed_size`. An empty sample passes too, so a log that was sampled while empty stays `passed`, with a `passed_size` of 0, until another sample is drawn.
+
+A keeper gets neither field, and gets 403 for filtering by a standing, since that would tell them whether tampering had been noticed.
 
 ## The confidence
 Suppose that `tampered` of the log's entries have been changed, by someone who knows neither the seed nor the positions. The confidence is the chance that the sample holds at least `catch_at_least` of them, which is 1 unless you say otherwise. It's the upper tail of the hypergeometric distribution, to nine places. It's never rounded up to 1, but a chance of under half a billionth shows as 0.
@@ -90,6 +101,7 @@ test/largest.py has this in Python.
 - The sample that a run sends to the database has the draw and the confidence that its audit's seed and numbers give, for the log size that's stored with it. The proof starts from the audit and the log that the run holds. That it read the right ones, and that auditors are shown what was stored, is only tested.
 - The time that's worked out for the next run is the first on the audit's schedule after this one began, until the year 10000.
 - An uploaded answer is judged to add a finding unless it repeats the latest, or changes a `no` to `yes` with blank notes or from an account that has said `no` there. So a new `no` is never turned down. Reading the file, finding the latest and the account's own `no`, and storing the result are only tested.
+- On the routes that show logs, a caller whose role is keeper is never given the `Auditor` that it takes to read a standing, and an auditor or staff always is. Looking up the role is only tested.
 
 **Checked by the compiler:**
 - A draw depends on nothing but the seed and the two sizes.
@@ -116,5 +128,6 @@ The database can't tell whether the positions are the seed's, which is what conf
 - That a checklist is read as a spreadsheet saves it, that a download has no formula, and that uploading one unchanged records nothing. No real spreadsheet is used.
 - That uploads follow the rules above, by comparing them with a plain model, and that each is recorded whole or not at all, in races and crashes too.
 - That an audit's counts and `?outcome=` agree with its samples.
+- That a log's `standing` and `passed_size`, and `?standing=`, agree with its own samples, by comparing them with a plain model. `passed_size` is read from each audit's last passed run, so it relies on a later run never having a smaller log size. The service's runs never do, but the database doesn't check that of a sample that another program adds.
 - That no reply to a keeper depends on a seed, a sample or a finding. One scene is played with two different audits, and another with two different uploads, and the keeper's replies from every route are compared. How long a reply takes isn't compared.
 - Who may see and do what, and that every route refuses a replaced token, even in a request that had begun to arrive.
