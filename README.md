@@ -95,18 +95,20 @@ test/largest.py has this in Python.
 
 ## What's proved, and what's only tested
 **Proved,** for every input that the limits allow:
-- A draw never holds a position twice, all of its positions lie within the log, and its size is the smaller of the requested size and the log's. That it ends is only tested.
+- A sample never holds a position twice, all of its positions lie within the log, and its size is the smaller of the requested size and the log's.
 - The confidence is within a billionth of the hypergeometric tail, as the textbook's formula gives it.
 - The confidence lies between 0 and 1, and a larger sample never has a lower one, for the same log size, `tampered` and `catch_at_least`. It's 1 exactly when the sample can't miss. If the sample can't catch enough, it's 0.
-- The sample that a run sends to the database has the draw and the confidence that its audit's seed and numbers give, for the log size that's stored with it. The proof starts from the audit and the log that the run holds. That it read the right ones, and that auditors are shown what was stored, is only tested.
-- The time that's worked out for the next run is the first on the audit's schedule after this one began, until the year 10000.
-- An uploaded answer is judged to add a finding unless it repeats the latest, or changes a `no` to `yes` with blank notes or from an account that has said `no` there. So a new `no` is never turned down. Reading the file, finding the latest and the account's own `no`, and storing the result are only tested.
-- On the routes that show logs, a caller whose role is keeper is never given the `Auditor` that it takes to read a standing, and an auditor or staff always is. Looking up the role is only tested.
+- The sample that a run sends to the database has the positions and the confidence that its audit's seed and numbers give, for the log size that's stored with it.
+- From a run's due time, its period and when it began, the next run is worked out as the first time on the schedule after that beginning, until the year 10000.
+- Taken by itself, an uploaded answer counts as a new finding, with two exceptions. One is a repeat of the latest finding. The other is a `yes` after a `no`, if its notes are blank or its account has ever said `no` there. So a new `no` is never the reason for a 409, but it's still not recorded if the rest of its upload is refused.
+- The check of who may see a log's standing turns away a keeper, and lets in auditors and staff.
+
+These proofs cover the calculations and decisions, and not the code around them. It's only tested that each is given the right request, audit, log, role or earlier findings, and that its answer is acted on, stored and shown.
 
 **Checked by the compiler:**
-- A draw depends on nothing but the seed and the two sizes.
-- Only the function that's proved above uses the job's right to write samples.
-- The tables of audits, samples, outcomes and findings can only be queried by the job, or with an `Auditor` in hand. That a keeper is never admitted as one is checked on each request, and tested.
+- A sample's positions depend on nothing but the seed, the log's size and the requested size.
+- Only a scheduled run can store a sample, and only in the way that's proved above.
+- Audits, samples, outcomes and findings can only be read by a scheduled run, or for a caller who has been let in as an auditor. That a keeper is never let in as one is checked on each request, and tested.
 
 **Checked by the database at each write,** whichever program makes it:
 - A new sample's positions rise, so none is repeated, and they lie within its log size, which is no more than its log has reached. There are as many as its audit asks for, or as the log has if that's fewer.
@@ -119,15 +121,15 @@ test/largest.py has this in Python.
 - A log's size never goes down, its id never changes, and its keeper never has a role that sees seeds.
 - The admin's account has no stored token, which would outlast a change of ADMIN_TOKEN.
 
-The database can't tell whether the positions are the seed's, which is what confirming a sample does, or whether a confidence between 0 and 1 is the right one. It doesn't check again the samples that were stored before a rule was added, and the tables' owner can drop any rule.
+The database can't tell whether the positions are the seed's, which is what confirming a sample does, or whether a confidence between 0 and 1 is the right one. It takes a finding's account on trust, and doesn't ask for notes when a `no` is cleared. It doesn't check again the samples that were stored before a rule was added, and the tables' owner can drop any rule.
 
 **Only tested:**
 - That a draw follows the recipe above, favors no sample, and ends. The slowest, of a whole log of 100,000, takes about 1.2 million hashes.
 - That runs happen on time, use their own log's last report, and survive crashes and races.
 - That what's stored is what's shown, downloaded and confirmed, and that pages of samples are newest first.
-- That a checklist is read as a spreadsheet saves it, that a download has no formula, and that uploading one unchanged records nothing. No real spreadsheet is used.
+- That a checklist is read as a spreadsheet saves it with commas and in UTF-8, that a download has no formula, and that uploading one unchanged records nothing. No real spreadsheet is used.
 - That uploads follow the rules above, by comparing them with a plain model, and that each is recorded whole or not at all, in races and crashes too.
 - That an audit's counts and `?outcome=` agree with its samples.
 - That a log's `standing` and `passed_size`, and `?standing=`, agree with its own samples, by comparing them with a plain model. `passed_size` is read from each audit's last passed run, so it relies on a later run never having a smaller log size. The service's runs never do, but the database doesn't check that of a sample that another program adds.
 - That no reply to a keeper depends on a seed, a sample or a finding. One scene is played with two different audits, and another with two different uploads, and the keeper's replies from every route are compared. How long a reply takes isn't compared.
-- Who may see and do what, and that every route refuses a replaced token, even in a request that had begun to arrive.
+- Who may see and do what, and that every route refuses a replaced token, even in a request that had begun to arrive. A download that's already being sent can go on for up to 30 seconds.
