@@ -39,3 +39,53 @@ All of it ran against the built server on Postgres, and the races against two co
 - Idempotency keys that were repeated, raced, or reused for another run, file or account.
 - 3,000 audits registered, drawn and filled in by 32 callers at once, with 2,500 then stopped as they came due. Twelve of the largest uploads to one run at once. An audit with 200,000 runs.
 - Killing a copy during draws and an upload, freezing one for 75 s during draws while the log grew, and ending the database's connections during a download.
+
+## 2027-01-07, of a2f59c5
+This second review looked where the first didn't. It found two bugs, both in a finding's text. I found no wrong sample, confidence, outcome or standing, and no panic. The code hasn't changed since the first review, so its bug is still open.
+
+Both inputs are rows for `POST /audits/1/samples/1/findings`, after the header. The audit is README.md's: a log of 1,000, the seed `2027-Q1` and a `sample_size` of 5.
+
+### Bug 1: a note that begins with a quoted value loses its opening quote
+**Input.** `14,no,Ann,'3f2a9c' was expected`
+
+**Right answer.** The finding's `notes` is `'3f2a9c' was expected`. NOTES.md has an upload take out only a `'` that a download would add, and "otherwise the text is kept exactly". A download adds none to `3f2a9c' was expected`.
+
+**What it did.** It answered 200, and stored `3f2a9c' was expected`. The list of findings and the download both show that, and a finding can never be changed. Sending the row again to correct it gets `recorded` 0. It happened to each note that I tried with a `'` first and a digit later, and to `checked by` too.
+
+| Uploaded | Stored |
+|-|-|
+| `'amount' was 500` | `amount' was 500` |
+| `'user42' was removed` | `user42' was removed` |
+| `'amount' was changed` | `'amount' was changed`, which is right |
+
+### Bug 2: a note such as `-£500` is downloaded with no `'`
+**Input.** `14,no,Ann,-£500`, `359,no,Ann,+€20` and `417,no,Ann,-$500`. Then download the checklist.
+
+**Right answer.** Each note has a `'` before it. NOTES.md says that a download puts one "wherever a spreadsheet would run or convert it". The project's own test, "a download has no formula, and reads back as it was", allows no cell that begins with a sign.
+
+**What it did.** The cells were `-£500`, `+€20` and `'-$500`. I gave `-£500` to that test's check in a scratch copy, and it failed. These get no `'` either:
+- With a sign: `-20 €`, `-¥100`, `-₹100`, and `-1 234` with a no-break space.
+- With none: `£500`, `Jan 5`, `5 Jan 2027` and `1:30 PM`, though `$500` and `2027-01-05` get one.
+
+I had no spreadsheet, so I saw the missing mark and not what comes of it. No unmarked cell that I saw could call a function. The likely harm is that a spreadsheet rewrites the note. A colleague who uploads that copy then records a `no` of their own, and can no longer clear it.
+
+### For the owner to decide
+I tried each of these.
+1. **A misspelled query name is ignored, and changes the answer.** `GET /confidence?log_size=1000&sample_size=5&tampered=100&catch_atleast=3` gives 0.410167818, where `catch_at_least=3` gives 0.00836578. The same slip in `POST /audits` gets 400. `GET /logs?outcome=failed` lists passed logs too.
+2. **A row with notes and a blank `intact` is dropped.** `14,,Ann,hash differs` gets 200, and the note is kept nowhere. Among many rows, only `recorded` would show that.
+3. **An auditor can clear a `no` that they also sent.** Ann and then Bo each upload `14,no,,`. Bo's is a repeat and isn't recorded, so his `14,yes,Bo,my slip` clears it. Had his `no` differed from hers, he would have got 409.
+4. **Notes that can't be seen are enough to clear a `no`:** a lone soft hyphen, left-to-right mark or control character.
+5. **One mistyped size can keep a log from ever passing.** A keeper reported 10,000 for 1,000, and four of the next sample's five positions didn't exist. Stopping the audit left the log `open`, and only an untrue `yes` for each would pass it. A new log doesn't take the old one off the list.
+6. **A wrong seed is confirmed if the sample is the whole log.** The positions do agree, but an auditor may read it as confirming the seed.
+7. **`POST /accounts/:id/token` ignores `Idempotency-Key`,** though README.md offers that for any write. A repeat gave a new token, and the first then got 401.
+
+### What I tried
+All of it ran against the built server on Postgres 15.
+- Every note of up to five characters from two sets of awkward ones, 1.9 million in all, comparing what was sent with what was stored and downloaded. No unchanged download recorded anything.
+- Uploads of 16 MB that were all quotes, line breaks, backslashes or signs. Each took about a second or less.
+- Upgrades from three earlier releases while the old one went on drawing, and a dump and restore after each. Five copies starting at once on a new schema.
+- 30 audits with a period of a minute, in real time, through a database outage of 130 s that began during their draws.
+- Registering and drawing the largest samples on two copies, while keepers reported sizes 2,000 to 5,000 times a second.
+- 50,000 logs, 100,000 audits and 1.4 million samples, with stale and fresh statistics. No request took over a second.
+- A download and an upload that each took over a minute. SIGTERM during a download, on HTTP/1.0 and 1.1, which resets the connection, so a short file doesn't look whole.
+- Odd keys, methods and headers, and `truncate` and `merge` against the database's rules.
