@@ -636,6 +636,43 @@ test "a sample goes from open to failed to passed, as its checklist comes back" 
   })
 }
 
+test "a no is only cleared by new notes that say so, and give a reason" {
+  with_server(() => {
+    (_, ann, bo) = set_up_sample()
+    _ = upload(ann, ["14,no,Ann,hash differs"])
+    expect is_refused(upload(bo, ["359,yes,Bo,", "14,yes,Bo,looks fine"]), 409, row: 3)
+    for (by, row, need) in [
+      (bo, "14,yes,Ann,hash differs", "notes that begin with"),
+      (bo, "14,yes,Bo,cleared:", "a reason after"),
+      (bo, "14,yes,Bo,not cleared: unsure", "notes that begin with"),
+      (ann, "14,yes,Ann,cleared: my slip", "an account that never recorded one there"),
+    ] {
+      reply = upload(by, [row])
+      expect is_refused(reply, 409, row: 2) and reply.contains(need)
+    }
+
+    expect tally_in(ann.get(run_1)) == (1, 1, "failed")
+
+    clearing: List<Text> = [
+      "14,yes,Bo,Cleared: wrong key was used",
+      "359,yes,Bo,",
+      "417,yes,Bo,",
+      "469,yes,Bo,",
+      "677,yes,Bo,",
+    ]
+    expect result_of(upload(bo, clearing)) == (5, 5, 0, "passed")
+    expect findings_in(ann)[1].notes == "Cleared: wrong key was used"
+    expect result_of(upload(bo, clearing)) == (0, 5, 0, "passed")
+
+    _ = upload(ann, ["14,no,Ann,differs with the right key too"])
+    stale = upload(bo, clearing)
+    expect is_refused(stale, 409, row: 2) and stale.contains("notes that differ")
+    expect standing_of(ann, 1) == "failed null"
+    expect result_of(upload(bo, ["14,yes,Bo,cleared: her copy was cut short"]))
+      == (1, 5, 0, "passed")
+  })
+}
+
 test "a finding says who uploaded it and when, whoever the row names" {
   with_server(() => {
     (_, ann, bo) = set_up_sample()
