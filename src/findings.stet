@@ -118,6 +118,11 @@ fn effect_of(answer: Answer, latest: Answer?, has_said_no: Bool) -> Effect uses 
     not answer.intact
   }
 
+  // A no is only cleared in so many words.
+  claim if clears and result is :adds {
+    answer.notes.lower_ascii().starts_with("cleared:") and not answer.notes[8..].is_blank()
+  }
+
   previous = latest else return :adds
   if answer == previous { return :is_repeat }
   if previous.intact or not answer.intact { return :adds }

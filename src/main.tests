@@ -1039,7 +1039,7 @@ test "the samples agree with the model, whatever happens between runs" (actions:
 // Three accounts upload to two runs, which both have the positions 0, 1 and 2.
 
 type Word = yes | no | blank | maybe
-type Remark = none_given | spaces | formula
+type Remark = none_given | spaces | formula | reason | other_reason | no_reason | denial
 type Line { position: Int where 0 <= it <= 3, word: Word, remark: Remark }
 type Lines = List<Line> where it.size <= 3
 type Uploader = Int where 0 <= it < 3
@@ -1048,9 +1048,13 @@ type Attempts = List<Attempted> where it.size <= 12
 data Modeled { position: Int, intact: Bool, notes: Text, by: Int }
 
 table notes_for(remark: Remark) -> Str {
-  :none_given => ""
-  :spaces     => "  "
-  :formula    => "=a;+b"
+  :none_given   => ""
+  :spaces       => "  "
+  :formula      => "=a;+b"
+  :reason       => "cleared: wrong key"
+  :other_reason => "CLEARED:a;+b"
+  :no_reason    => "cleared: \u{a0}"
+  :denial       => "not cleared: unsure"
 }
 
 // Follows the ticket's words. Returns the status and the row at fault, if the upload is refused.
@@ -1074,7 +1078,9 @@ fn model_upload(edit history: List<Modeled>, by: Int, lines: [Line]) -> (Int, In
     if earlier.last() is some(latest) {
       if latest.intact == new.intact and latest.notes == new.notes { continue }
       has_said_no = earlier.any(found => found.by == by and not found.intact)
-      if new.intact and not latest.intact and (has_said_no or line.remark is not :formula) {
+      is_explained =
+        line.remark is :reason | :other_reason and earlier.all(found => found.notes != new.notes)
+      if new.intact and not latest.intact and (has_said_no or not is_explained) {
         return (409, i + 2)
       }
     }
@@ -1164,6 +1170,29 @@ test "findings agree with the model, as auditors argue over the last position" (
     lines: others
       + [Line { position: 1, word: if turn.intact { :yes } else { :no }, remark: turn.remark }],
   }))
+}
+
+// This doesn't look at the rule for clearing. After each no, everyone sends every earlier file that
+// was accepted, and the download, with nothing changed but each no to a yes.
+test "no copy of an earlier checklist clears a no" (turns: [Turn; 4]) {
+  with_server(() => {
+    (_, ann, bo) = set_up_sample()
+    uploaders = [ann, bo, admin()]
+    var copies = List<Text>()
+    for turn in turns {
+      row = "14,{if turn.intact { "yes" } else { "no" }},,{notes_for(turn.remark)}"
+      if upload(uploaders[turn.by], [row]).status() != 200 { continue }
+      copies.push("{checklist_heading}{row.replace("14,no", "14,yes")}")
+      if turn.intact { continue }
+
+      download = ann.get("{run_1}/checklist.csv").body.replace("\"", "").replace("14,no", "14,yes")
+      for file in copies + [download] {
+        for by in uploaders { expect upload_file(by, file).status() == 409 }
+      }
+
+      expect standing_of(ann, 1) == "failed null"
+    }
+  })
 }
 
 // ## A model of standings
