@@ -1,7 +1,7 @@
 # Notes
 
 ## Open questions about the spec
-- Should a keeper be told how their own log stands? The ticket for `standing` and `passed_size` gives them to "a log", but both depend on samples and findings, which rule 6 keeps from a keeper. So only auditors and staff get them.
+None.
 
 ## Rules that must always hold
 1. A sample never holds the same position twice, and every position lies within the log.
@@ -14,7 +14,7 @@
 8. A stored sample's positions and confidence are the ones that its audit's plan gives for its log size, and that plan never changes.
 9. An account has at most one working token. One that has been replaced can do nothing more, even by a request that had already begun to arrive.
 10. A finding is never changed or deleted.
-11. No account can clear its own `no`. A `no` only becomes a `yes` with notes that aren't blank, from an account that has never recorded `no` for that position in that run.
+11. No account can clear its own `no`. A `no` only becomes a `yes` by new notes that say `cleared:` and give a reason, from an account that has never recorded `no` for that position in that run.
 12. A sample is `passed` only if every one of its positions has `yes` as its latest finding.
 13. A refused upload records nothing, and uploads that arrive together act as if one came first.
 14. No cell of a checklist runs as a formula, and uploading a current download unchanged records nothing.
@@ -49,7 +49,7 @@
 - A row is wholly empty if none of its cells has anything in it, not even a space. Any other row needs exactly four cells of UTF-8 text with no NUL, and is checked even if its `intact` is blank.
 - An upload is read as CSV whatever its Content-Type says, since some systems label a .csv file as Excel's.
 - A download puts a `'` in a name or a note wherever a spreadsheet would run or convert it, as in `'=1+1` or `'007`. An upload takes such a `'` out, even one that was typed, before it counts the characters. Otherwise the text is kept exactly, with any spaces around it.
-- Any notes that aren't blank can clear a `no`, even the ones that it was recorded with.
+- Nothing may come before the `cleared:` that clears a `no`, not even a space. Notes are new if they differ at all from the earlier ones, even in case or spacing. A row that lacks several things is told the first of: the account, `cleared:`, a reason, new notes.
 - A download shows the findings as they were when it began. If it's over 16 MiB, it has to be uploaded in parts.
 - An empty `?outcome=` filters nothing.
 - Uploads have their own idempotency keys, so one that was used on another route counts as new there.

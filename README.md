@@ -57,9 +57,14 @@ Upload a checklist as `text/csv` in UTF-8, with the download's header and any of
 
 A row adds a *finding*, unless its `intact` is blank or it repeats its position's latest finding. The latest is the one that counts. A sample's `checked` is how many positions have a finding, and `not_intact` is how many have `no` as their latest. Its `outcome` is `failed` if any does, `passed` if all are checked, and otherwise `open`.
 
-Changing a `no` to `yes` takes notes, and an account that has never recorded `no` for that position in that run. A row that lacks either gets 409, and any other bad row gets 400, which comes first. A refused upload records nothing, and names its first row at fault, where the header is row 1.
+Changing a `no` to `yes` takes all of these:
+- Notes that begin with `cleared:`, in any case, and go on to a reason that isn't blank, as in `cleared: wrong key was used`.
+- Notes that differ from those of every earlier finding for that position in that run.
+- An account that has never recorded `no` for that position in that run.
 
-**The service takes the auditor's word for a finding.** It never sees an entry, so `passed` only means that auditors said `yes` to every position. An old copy of a checklist counts as new answers, so download it again before you carry on.
+A row that lacks one gets 409, which says what it lacks, and any other bad row gets 400, which comes first. A refused upload records nothing, and names its first row at fault, where the header is row 1.
+
+**The service takes the auditor's word for a finding.** It never sees an entry, so `passed` only means that auditors said `yes` to every position. **Nor can it judge a reason,** so `cleared: x` is enough. A copy of an earlier upload or download can't clear a `no`, but its other rows count as new answers, so download it again before you carry on.
 
 ## How a log stands
 Auditors and staff see two more fields on a log. They cover every sample of every audit of that log, stopped audits included, and change as soon as a sample is stored or an upload is recorded.
@@ -100,7 +105,7 @@ test/largest.py has this in Python.
 - The confidence lies between 0 and 1, and a larger sample never has a lower one, for the same log size, `tampered` and `catch_at_least`. It's 1 exactly when the sample can't miss. If the sample can't catch enough, it's 0.
 - The sample that a run sends to the database has the positions and the confidence that its audit's seed and numbers give, for the log size that's stored with it.
 - From a run's due time, its period and when it began, the next run is worked out as the first time on the schedule after that beginning, until the year 10000.
-- Taken by itself, an uploaded answer counts as a new finding, with two exceptions. One is a repeat of the latest finding. The other is a `yes` after a `no`, if its notes are blank or its account has ever said `no` there. So a new `no` is never the reason for a 409, but it's still not recorded if the rest of its upload is refused.
+- Taken by itself, an uploaded answer counts as a new finding, with two exceptions. One is a repeat of the latest finding. The other is a `yes` after a `no`, unless its notes begin with `cleared:` and give a reason, no earlier finding there has those notes, and its account has never said `no` there. Finding out those last two is only tested. So a new `no` is never the reason for a 409, but it's still not recorded if the rest of its upload is refused.
 - The check of who may see a log's standing turns away a keeper, and lets in auditors and staff.
 
 These proofs cover the calculations and decisions, and not the code around them. It's only tested that each is given the right request, audit, log, role or earlier findings, and that its answer is acted on, stored and shown.
@@ -121,7 +126,7 @@ These proofs cover the calculations and decisions, and not the code around them.
 - A log's size never goes down, its id never changes, and its keeper never has a role that sees seeds.
 - The admin's account has no stored token, which would outlast a change of ADMIN_TOKEN.
 
-The database can't tell whether the positions are the seed's, which is what confirming a sample does, or whether a confidence between 0 and 1 is the right one. It takes a finding's account on trust, and doesn't ask for notes when a `no` is cleared. It doesn't check again the samples that were stored before a rule was added, and the tables' owner can drop any rule.
+The database can't tell whether the positions are the seed's, which is what confirming a sample does, or whether a confidence between 0 and 1 is the right one. It takes a finding's account on trust, and doesn't look at the notes when a `no` is cleared. It doesn't check again the samples that were stored before a rule was added, and the tables' owner can drop any rule.
 
 **Only tested:**
 - That a draw follows the recipe above, favors no sample, and ends. The slowest, of a whole log of 100,000, takes about 1.2 million hashes.

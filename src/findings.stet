@@ -101,33 +101,53 @@ fn download_checklist(auditor: Auditor, edit out: http.Stream, id: Int, run: Int
 
 // ## Uploading
 
-type Effect = is_repeat | adds | clears_own_no | clears_without_notes
+// What a row lacks, if it would clear a `no` and can't.
+table Lack      | need: Literal {
+  other_account | "an account that never recorded one there"
+  keyword       | "notes that begin with 'cleared:' and give a reason"
+  reason        | "a reason after 'cleared:'"
+  new_notes     | "notes that differ from those of every earlier finding there"
+}
 
-// Returns what a row does. `has_said_no` is whether the uploader has ever recorded a `no` for its
-// position in this run.
-fn effect_of(answer: Answer, latest: Answer?, has_said_no: Bool) -> Effect uses nothing {
-  spec clears = latest is some(last) and not last.intact and answer.intact
+type Effect = is_repeat | adds | cannot_clear(Lack)
 
-  claim (result is :is_repeat) == (latest == answer)
-  claim (result is :adds)
-    == (latest != answer and not (clears and (has_said_no or answer.notes.is_blank())))
+// What a run's findings at one position say of an uploaded row. `has_said_no` is whether its
+// uploader recorded a `no` in any of them, and `has_same_notes` whether any has its notes.
+data Past { latest: Answer, has_said_no: Bool, has_same_notes: Bool }
+
+// Returns what a row does. It has no past if its position has no finding.
+fn effect_of(answer: Answer, past: Past?) -> Effect uses nothing {
+  spec repeats = past is some(before) and before.latest == answer
+  spec clears = past is some(before) and not before.latest.intact and answer.intact
+  spec gives_reason =
+    answer.notes.lower_ascii().starts_with("cleared:") and not answer.notes[8..].is_blank()
+  spec is_new_voice = past is some(before) and not before.has_said_no and not before.has_same_notes
+
+  claim (result is :is_repeat) == repeats
+  claim (result is :adds) == (not repeats and (not clears or (gives_reason and is_new_voice)))
 
   // Nobody is kept from reporting tampering, and whoever reported it can't take that back.
-  claim if not answer.intact { result is :adds or latest == answer }
-  claim if has_said_no and latest is some(last) and not last.intact and result is :adds {
+  claim if not answer.intact { result is :adds or repeats }
+  claim if past is some(before)
+      and before.has_said_no
+      and not before.latest.intact
+      and result is :adds {
     not answer.intact
   }
 
-  // A no is only cleared in so many words.
-  claim if clears and result is :adds {
-    answer.notes.lower_ascii().starts_with("cleared:") and not answer.notes[8..].is_blank()
-  }
+  // A no is only cleared in so many words, and never by ones that were there to be copied.
+  claim if clears and result is :adds { gives_reason }
+  claim if clears and past is some(before) and before.has_same_notes { result is :cannot_clear(_) }
 
-  previous = latest else return :adds
-  if answer == previous { return :is_repeat }
-  if previous.intact or not answer.intact { return :adds }
-  if has_said_no { return :clears_own_no }
-  if answer.notes.is_blank() { :clears_without_notes } else { :adds }
+  Past { latest, has_said_no, has_same_notes } = past else return :adds
+  if answer == latest { return :is_repeat }
+  if latest.intact or not answer.intact { return :adds }
+  if has_said_no { return :cannot_clear(:other_account) }
+
+  keyword = "cleared:"
+  if not answer.notes.lower_ascii().starts_with(keyword) { return :cannot_clear(:keyword) }
+  if answer.notes[keyword.size..].is_blank() { return :cannot_clear(:reason) }
+  if has_same_notes { :cannot_clear(:new_notes) } else { :adds }
 }
 
 data Upload { audit_id: Int, run: Int, entries: List<Entry> }
@@ -212,13 +232,24 @@ fn new_entries(auditor: Auditor, edit tx: Tx, upload: Upload) -> List<Entry> {
 
   var new = List<Entry>(), refused = List<(Int, Literal)>()
   for batch in upload.entries.chunks(batch_size) {
-    latest = latest_answers(edit tx, findings, batch.map(entry => entry.position))
+    positions = batch.map(entry => entry.position)
+    answers = latest_answers(edit tx, findings, positions)
+    with_same_notes = Set.of(tx.all<Int>("""
+      select distinct position from {findings} where (position, notes) in (
+        select * from unnest({positions}::bigint[], {batch.map(entry => entry.answer.notes)}::text[]))
+      """))
+
     for entry in batch {
-      match effect_of(entry.answer, latest.get(entry.position), own_noes.has(entry.position)) {
+      past = answers.get(entry.position).map(latest => Past {
+        latest,
+        has_said_no: own_noes.has(entry.position),
+        has_same_notes: with_same_notes.has(entry.position),
+      })
+
+      match effect_of(entry.answer, past) {
         :is_repeat => {}
         :adds => new.push(entry)
-        :clears_own_no => refused.push((entry.row, "an account that never recorded one there"))
-        :clears_without_notes => refused.push((entry.row, "notes that say why"))
+        :cannot_clear(lack) => refused.push((entry.row, lack.need))
       }
     }
   }

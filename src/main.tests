@@ -609,10 +609,10 @@ test "a sample goes from open to failed to passed, as its checklist comes back" 
     expect result_of(upload_file(bo, sheet)) == (0, 3, 1, "failed")
     expect findings_in(bo)[2].notes == "=hash differs"
 
-    expect is_refused(upload(ann, ["469,yes,Ann,", "417,yes,Ann,my slip"]), 409, row: 3)
+    expect is_refused(upload(ann, ["469,yes,Ann,", "417,yes,Ann,cleared: my slip"]), 409, row: 3)
     expect tally_in(ann.get(run_1)) == (3, 1, "failed")
     expect is_refused(upload(bo, ["417,yes,Bo,"]), 409, row: 2)
-    cleared = upload(bo, ["417,yes,Bo,wrong key was used", "469,yes,Bo,", "677,yes,Bo,"])
+    cleared = upload(bo, ["417,yes,Bo,cleared: wrong key was used", "469,yes,Bo,", "677,yes,Bo,"])
     expect result_of(cleared) == (3, 5, 0, "passed")
     expect history_in(ann) == [
       "14 true ann", "359 true ann", "417 false ann", "417 true bo", "469 true bo", "677 true bo",
@@ -625,8 +625,8 @@ test "a sample goes from open to failed to passed, as its checklist comes back" 
 
     expect result_of(upload(bo, ["14,no,Bo,first look"])) == (1, 5, 1, "failed")
     expect result_of(upload(ann, ["14,no,Ann,agreed"])) == (1, 5, 1, "failed")
-    expect is_refused(upload(bo, ["14,yes,Bo,second look"]), 409, row: 2)
-    expect result_of(upload(admin(), ["14,yes,Bo,second look"])) == (1, 5, 0, "passed")
+    expect is_refused(upload(bo, ["14,yes,Bo,cleared: second look"]), 409, row: 2)
+    expect result_of(upload(admin(), ["14,yes,Bo,cleared: second look"])) == (1, 5, 0, "passed")
     expect counts_in(ann.get("/audits/1")) == (0, 0)
 
     for sample in [run_1, "/audits/1/samples/2", "/audits/2/samples/1"] {
@@ -693,7 +693,7 @@ test "a finding says who uploaded it and when, whoever the row names" {
 
     // Ann's row repeats his, so she hasn't recorded a no.
     expect result_of(upload(ann, ["417,no,Ann,hash differs"])) == (0, 1, 1, "failed")
-    expect result_of(upload(ann, ["417,yes,Ann,it matches"])) == (1, 1, 0, "open")
+    expect result_of(upload(ann, ["417,yes,Ann,cleared: it matches"])) == (1, 1, 0, "open")
   })
 }
 
@@ -701,7 +701,11 @@ test "a refusal names the file's first row at fault, and any 400 comes before a 
   with_server(() => {
     (_, ann, bo) = set_up_sample()
     _ = (upload(ann, ["14,no,,", "677,no,,"]), upload(bo, ["359,no,,"]))
-    expect is_refused(upload(ann, ["417,no,,", "677,yes,,why", "14,yes,,why"]), 409, row: 3)
+    expect is_refused(
+      upload(ann, ["417,no,,", "677,yes,,cleared: x", "14,yes,,cleared: x"]),
+      409,
+      row: 3,
+    )
     expect is_refused(upload(ann, [",,,", "359,yes,, \u{a0}", "14,yes,,why"]), 409, row: 3)
     expect is_refused(upload(ann, ["14,yes,,why", "15,yes,,", "417,yes"]), 400, row: 3)
     expect is_refused(upload_file(ann, "14,yes,,why"), 400, row: 1)
@@ -730,7 +734,7 @@ test "findings belong to one run, and one no fails it whatever the audit has to 
       expect ann.get(other).json_at("positions") == "[14,359,417,469,677]"
       expect tally_in(ann.get(other)) == (0, 0, "open") and history_in(ann, other).is_empty()
       expect result_of(upload(bo, ["14,no,,"], other)) == (1, 1, 1, "failed")
-      expect result_of(upload(ann, ["14,yes,,it matches"], other)) == (1, 1, 0, "open")
+      expect result_of(upload(ann, ["14,yes,,cleared: it matches"], other)) == (1, 1, 0, "open")
     }
 
     expect tally_in(ann.get(run_1)) == (1, 1, "failed") and history_in(ann) == ["14 false ann"]
@@ -802,9 +806,9 @@ test "a log's standing follows the samples of all of its audits" {
     _ = upload(ann, ["14,no,Ann,entry missing"], anns)
     expect standing_of(ann, 1) == "failed null" and pages_of_logs(ann, "standing=failed") == [[1]]
 
-    _ = upload(ann, ["69,yes,Ann,wrong key was used"], bos)
+    _ = upload(ann, ["69,yes,Ann,cleared: wrong key was used"], bos)
     expect standing_of(ann, 1) == "failed 1200"
-    _ = upload(bo, ["14,yes,Bo,found in the archive"], anns)
+    _ = upload(bo, ["14,yes,Bo,cleared: found in the archive"], anns)
     expect standing_of(ann, 1) == "passed 1200"
 
     _ = audit_daily(ann, log_id: 3, sample_size: 5)
@@ -1253,7 +1257,7 @@ fn compare_standings_with_model(events: [Event]) {
 
     var log_sizes = [0, 100], runs = 1, stopped = Set<Int>()
     var drawn = model_run(runs, log_sizes, stopped)
-    for event in events {
+    for step, event in events {
       match event {
         :grow(log) => {
           log_sizes[log] += 1
@@ -1274,7 +1278,7 @@ fn compare_standings_with_model(events: [Event]) {
           edit sample = drawn[Int(index) % drawn.size]
           position = sampling.draw("2027-Q1", sample.log_size, 1).first() else continue
           (by, word) = if intact { (bo, "yes") } else { (ann, "no") }
-          expect upload(by, ["{position},{word},,why"], sample.path).status() == 200
+          expect upload(by, ["{position},{word},,cleared: {step}"], sample.path).status() == 200
           sample.outcome = if intact { :passed } else { :failed }
         }
       }
@@ -1431,7 +1435,7 @@ test "an account can't clear its own no by racing it" {
   with_server(() => {
     (_, ann, _) = set_up_sample()
     statuses = tasks.map_index(2, turn => {
-      upload(ann, [if turn == yes_turn { "14,yes,,fine" } else { "14,no,," }]).status()
+      upload(ann, [if turn == yes_turn { "14,yes,,cleared: fine" } else { "14,no,," }]).status()
     })
 
     expect (statuses[yes_turn], history_in(ann)) == (409, ["14 false ann"])
@@ -1444,9 +1448,9 @@ test "an upload that's retried under its key doesn't clear a no that came in bet
   with_server(() => {
     (_, ann, bo) = set_up_sample()
     retrying = ann.with_header("idempotency-key", "k")
-    expect result_of(upload(retrying, ["14,yes,,fine"])) == (1, 1, 0, "open")
+    expect result_of(upload(retrying, ["14,yes,,cleared: fine"])) == (1, 1, 0, "open")
     _ = upload(bo, ["14,no,,"])
-    expect result_of(upload(retrying, ["14,yes,,fine"])) == (1, 1, 0, "open")
+    expect result_of(upload(retrying, ["14,yes,,cleared: fine"])) == (1, 1, 0, "open")
     expect history_in(ann) == ["14 true ann", "14 false bo"]
 
     // The key is Ann's own, and only for that file and that run.
@@ -1455,7 +1459,8 @@ test "an upload that's retried under its key doesn't clear a no that came in bet
       == (1, 2, 1, "failed")
     _ = register(ann)
     wait(2s)
-    expect upload(retrying, ["14,yes,,fine"], "/audits/2/samples/1").text_at("code") == "key_reused"
+    expect upload(retrying, ["14,yes,,cleared: fine"], "/audits/2/samples/1").text_at("code")
+      == "key_reused"
   })
 }
 
