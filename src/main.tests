@@ -924,6 +924,35 @@ test "an auditor can redraw a sample or size one without an audit" {
   })
 }
 
+// ## Queries
+
+fn is_refused_for(reply: Reply, name: Str) -> Bool {
+  reply.status() == 400 and reply.text_at("field") == name and reply.text_at("error").contains(name)
+}
+
+test "a query name that the route doesn't take is refused by name" {
+  with_server(() => {
+    (kim, ann, _) = set_up_sample()
+    question = "/confidence?log_size=1000&sample_size=5&tampered=100"
+    expect ann.get("{question}&catch_at_least=3").json_at("confidence") == "0.008365780"
+    for (path, name) in [
+      ("{question}&catch_atleast=3", "catch_atleast"),
+      (question.replace("log_size", "logsize"), "logsize"),
+      ("/logs?outcome=failed", "outcome"),
+      ("/audits?log_id=1", "log_id"),
+      ("/audits/1/samples?standing=passed", "standing"),
+      ("{run_1}/findings?position=14", "position"),
+    ] {
+      expect is_refused_for(ann.get(path), name)
+    }
+
+    expect is_refused_for(kim.get("/logs?outcome=failed"), "outcome")
+    expect kim.get("/audits?log_id=1").status() == 403
+    expect ann.get("/logs?standing=&limit=1").int_at("items.0.id") == 1
+    expect ann.get("/logs?%73tanding=open&&").int_at("items.0.id") == 1
+  })
+}
+
 // ## A model
 // Three audits, whose numbers all differ, of two logs. No audit has the same id as its log.
 
