@@ -953,6 +953,56 @@ test "a query name that the route doesn't take is refused by name" {
   })
 }
 
+// What README.md says that a route takes, with a good value for each name.
+fn query_for(pattern: Str) -> List<(Text, Text)> {
+  paging: List<(Text, Text)> = [("after", ""), ("limit", "1")]
+  match pattern {
+    "/confidence" => [
+      ("log_size", "9"),
+      ("sample_size", "2"),
+      ("tampered", "3"),
+      ("catch_at_least", "1"),
+    ]
+    "/logs" => paging + [("standing", "open")]
+    "/audits/:id/samples" => paging + [("outcome", "open")]
+    else => paging
+  }
+}
+
+// This finds each list by itself, including any that's added later. It tries the other routes'
+// names on each, and slips in its own.
+test "every list, and the confidence, takes its own query names and no others" (slip: u8) {
+  with_server(() => {
+    (_, ann, _) = set_up_sample()
+    patterns = served_routes().filter(route => route.0 == "GET").map(route => route.1)
+    var tried = 0
+    for pattern in patterns {
+      own = query_for(pattern)
+      query = own.map(((name, value)) => "{name}={value}").join("&")
+      path = fill_in_path(pattern, ["1"])[0]
+      reply = ann.get("{path}?{query}")
+      expect reply.status() == 200
+      if pattern != "/confidence" and not reply.contains(`"items":`) { continue }
+
+      var others =
+        Set.of(patterns.flat_map(it => query_for(it)).filter(it => not own.has(it)).map(it => it.0))
+      for (name, _) in own {
+        at = Int(slip) % name.size
+        others.extend([name[..at] + name[at + 1..], name.upper_ascii(), "{name}s"])
+      }
+
+      for name in others {
+        sent = ["{name}=1&{query}", "{query}&{name}=", "{query}&{name}"][Int(slip) % 3]
+        expect is_refused_for(ann.get("{path}?{sent}"), name)
+      }
+
+      tried += 1
+    }
+
+    expect tried >= 5
+  })
+}
+
 // ## A model
 // Three audits, whose numbers all differ, of two logs. No audit has the same id as its log.
 
