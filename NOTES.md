@@ -52,5 +52,6 @@ None.
 - Nothing may come before the `cleared:` that clears a `no`, not even a space. Notes are new if they differ at all from the earlier ones, even in case or spacing. A row that lacks several things is told the first of: the account, `cleared:`, a reason, new notes.
 - A download shows the findings as they were when it began. If it's over 16 MiB, it has to be uploaded in parts.
 - An empty `?outcome=` filters nothing.
+- An unknown query name is refused even if its value is empty, and ahead of any other fault in the query. Routes other than the lists and `/confidence` ignore their query.
 - Uploads have their own idempotency keys, so one that was used on another route counts as new there.
 - Every reply to a keeper leaves out `standing` and `passed_size`, even for a new log. A keeper who filters by a standing gets 403, whatever their logs hold. An unknown one still gets 400, and an empty one filters nothing.

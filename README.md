@@ -48,7 +48,7 @@ For a real audit, use a random seed. Anyone who guesses it knows which entries w
 | `GET /confidence` | auditors | The confidence for `?log_size=&sample_size=&tampered=`, and optionally `catch_at_least` |
 | `GET /healthz` | anyone | Whether the server is taking requests. It doesn't look at the database |
 
-A list has up to 100 `items`, and its `next` goes in `?after=`. To retry a write safely, send an `Idempotency-Key` header.
+A list has up to 100 `items`, or fewer with `?limit=`, and its `next` goes in `?after=`. On a list and on `/confidence`, a query name that the route doesn't take gets 400, with that name as its `field`. To retry a write safely, send an `Idempotency-Key` header.
 
 A log has up to 2^53 − 1 entries, a sample 1 to 100,000 requested positions, and a seed 1 to 200 characters. A period is from a minute to ten years, and `catch_at_least` is from 1 to 100.
 

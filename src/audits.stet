@@ -5,12 +5,12 @@ import json { Json }
 import sql { Row }
 import server/db { Page, Tx }
 import server/http { Created }
-import server/owned
 import server/row
 import server/row_ids { Id }
 import server/verbs { Verbs }
 import ./access { Auditor, Audits, Bearer }
 import ./logs { KeptLog }
+import ./queries { Only, Paging }
 import ./sampling { Seed }
 import ./sizes { Catch, PeriodSeconds, RequestedSize, Tampered }
 
@@ -81,7 +81,7 @@ fn register(auditor: Auditor, edit tx: Tx, new: NewAudit) -> Created<ShownAudit>
   Created(Counted { audit, open_runs: 0, failed_runs: 0 }.shown())
 }
 
-fn list_audits(auditor: Auditor, paging: owned.Wanted<100>) -> Page<ShownAudit> {
+fn list_audits(auditor: Auditor, _: Only<Paging>, paging: Paging) -> Page<ShownAudit> {
   page = db.page<Counted>(counted_audits(auditor), "id", paging.page())
   Page { items: page.items.map(item => item.shown()), next: page.next }
 }

@@ -6,13 +6,13 @@ import sha256
 import sql { Row }
 import server/db { Page, Tx }
 import server/http { Request }
-import server/owned
 import server/repeats
 import server/row
 import server/sheets
 import server/verbs { Verbs }
 import ./access { Auditor, Bearer, Findings }
 import ./checklist { Answer, Entry }
+import ./queries { Only, Paging }
 import ./samples { Outcome }
 import ./sizes { SampleSize }
 
@@ -57,7 +57,8 @@ fn list_findings(
   edit tx: Tx,
   id: Int,
   run: Int,
-  paging: owned.Wanted<100>,
+  _: Only<Paging>,
+  paging: Paging,
 ) -> Page<Finding> {
   _ = count_findings(auditor, edit tx, id, run)  // It's 404 if there's no such run.
   tx.page<Finding>(findings_of(auditor, id, run), "number", paging.page())

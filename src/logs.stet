@@ -5,11 +5,11 @@ import json { Json }
 import sql { Row }
 import server/db { Page, Tx }
 import server/http { Created }
-import server/owned
 import server/row
 import server/row_ids { Id }
 import server/verbs { Verbs }
 import ./access { Auditor, Bearer, Logs, User }
+import ./queries { Only, Paging }
 import ./sizes { LogSize }
 
 pub fn add_routes(edit router: http.Router<Bearer>) {
@@ -82,7 +82,12 @@ fn add_log(keeper: User, edit tx: Tx, new: NewLog) -> Created<KeptLog> {
 
 data Filter is http.Query { standing: Standing? }
 
-fn list_logs(user: User, filter: Filter, paging: owned.Wanted<100>) -> Page<ShownLog> {
+fn list_logs(
+  user: User,
+  _: Only<Filter, Paging>,
+  filter: Filter,
+  paging: Paging,
+) -> Page<ShownLog> {
   auditor = user.as_auditor() else {
     if filter.standing is not none { fail error.forbidden() }
     own = db.page<KeptLog>(access.visible_logs(user), "id", paging.page())

@@ -4,6 +4,7 @@ import server/http { Request }
 import server/verbs { Verbs }
 import ./access { Auditor, Bearer }
 import ./detection { Confidence }
+import ./queries { Only }
 import ./sampling { Seed }
 import ./sizes { Catch, LogSize, RequestedSize, Tampered }
 
@@ -31,7 +32,7 @@ data Question is http.Query {
 
 data Estimate is Json { confidence: Confidence }
 
-fn estimate(_: Auditor, request: Request, asked: Question) -> Estimate {
+fn estimate(_: Auditor, request: Request, _: Only<Question>, asked: Question) -> Estimate {
   confidence = request.compute(() => {
     detection.confidence(asked.log_size, asked.sample_size, asked.tampered, asked.catch_at_least)
   })

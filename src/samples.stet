@@ -5,11 +5,11 @@ import json { Json }
 import sql { Row }
 import server/db { Page, Tx }
 import server/http { Request }
-import server/owned
 import server/verbs { Verbs }
 import ./access { Auditor, Bearer }
 import ./audits { Audit }
 import ./detection { Confidence }
+import ./queries { Only, Paging }
 import ./sampling { Seed }
 import ./sizes { LogSize, SampleSize }
 
@@ -54,8 +54,9 @@ fn list_samples(
   auditor: Auditor,
   edit tx: Tx,
   id: Int,
+  _: Only<Filter, Paging>,
   filter: Filter,
-  paging: owned.Wanted<100>,
+  paging: Paging,
 ) -> Page<Summary> {
   _ = error.found(tx.find<Audit>(access.audits(auditor), id))
   var rows = samples_of(auditor, id)
