@@ -673,6 +673,26 @@ test "a no is only cleared by new notes that say so, and give a reason" {
   })
 }
 
+test "a name or a note keeps a quote of its own, and loses only a download's mark" {
+  with_server(() => {
+    (_, ann, bo) = set_up_sample()
+    _ = upload(ann, [
+      "14,no,Ann,'3f2a9c' was expected",
+      "359,no,'user42' of ops,'amount' was 500",
+      "417,no,Ann,'007",
+      "469,no,Ann,'=1+1",
+    ])
+
+    expect findings_in(ann).map(found => (found.checked_by, found.notes)) == [
+      ("Ann", "'3f2a9c' was expected"),
+      ("'user42' of ops", "'amount' was 500"),
+      ("Ann", "007"),
+      ("Ann", "=1+1"),
+    ]
+    expect result_of(upload_file(bo, bo.get("{run_1}/checklist.csv").body)) == (0, 4, 4, "failed")
+  })
+}
+
 test "a finding says who uploaded it and when, whoever the row names" {
   with_server(() => {
     (_, ann, bo) = set_up_sample()
