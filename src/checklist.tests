@@ -183,10 +183,50 @@ test "so does a sign that no digit follows" {
 }
 
 test "a download marks only what a spreadsheet would run or convert, and marks it once" {
-  cells = ["it's fine", "'tis", "12", "007", "-1", "-$", "- a"].map(notes => {
-    row = write_rows([14], Map.of_pairs([(14, Answer { intact: true, checked_by: "", notes })]))
-    csv.rows(row, ',')[0][3]
-  })
-
+  cells = ["it's fine", "'tis", "12", "007", "-1", "-$", "- a"].map(notes => downloaded(notes))
   expect cells == ["it's fine", "'tis", "12", "'007", "'-1", "'-$", "'- a"]
+}
+
+// Returns the cell that a download has for these notes.
+fn downloaded(notes: Notes) -> Text {
+  row = write_rows([14], Map.of_pairs([(14, Answer { intact: true, checked_by: "", notes })]))
+  csv.rows(row, ',')[0][3]
+}
+
+// Returns how many ' come before each other character, and before the end.
+fn quote_counts(text: Str) -> List<Int> {
+  var counts: List<Int> = [0]
+  for char in text.chars {
+    if char == '\'' { counts[counts.size - 1] += 1 } else { counts.push(0) }
+  }
+
+  counts
+}
+
+fn expect_stored_as_sent(sent: Str) {
+  var row = ""
+  csv.add_exact_row(edit row, ["14", "no", sent, sent], ',')
+  stored = read_rows(row)[0].answer
+  expect stored.checked_by == stored.notes
+  expect stored.notes.replace("'", "") == sent.replace("'", "")
+
+  (kept, shown) = (quote_counts(stored.notes), quote_counts(downloaded(stored.notes)))
+  for at, count in quote_counts(sent) { expect count == kept[at] or count == shown[at] }
+}
+
+test "an upload takes out a ' only where a download puts it back" (picks: Picks) {
+  expect_stored_as_sent(awkward(picks))
+  expect_stored_as_sent("'{awkward(picks)}")
+}
+
+// Returns every text of up to four of these parts.
+fn short_texts() -> List<Text> {
+  parts = ["", "'", "=", "-", ";", "\t", "\"", " ", "0", "a", "£"]
+  pairs = parts.flat_map(first => parts.map(second => first + second))
+  Set.of(pairs.flat_map(first => pairs.map(second => first + second))).keys()
+}
+
+test "so it does for every short text, at a cell's start and after a separator" {
+  start = each("", "'", "a;'")
+  for text in short_texts() { expect_stored_as_sent(start + text) }
 }
