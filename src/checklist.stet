@@ -29,10 +29,27 @@ fn mark_sign(text: Str) -> Text {
   if has_bare_sign(text) { "'{text}" } else { text }
 }
 
-// Takes out the marks that the writer and `mark_sign` add.
+fn leading_quotes(text: Str) -> Int { text.skip(0, "'") }
+
+// Returns the cells of a row that a sheet wrote.
+fn cells_of(row: Str) -> List<Text> {
+  rows = csv.rows(row, ',') catch _ { panic("a writer's text is well formed") }
+  rows[0]
+}
+
+// Whether a download puts a ' at the start of this name or note.
+fn gets_first_mark(text: Str) -> Bool {
+  var sheet = new_sheet()
+  sheet.write_row(["", mark_sign(text)])
+  leading_quotes(cells_of(sheet.take_text())[1]) > leading_quotes(text)
+}
+
+// Takes out each ' that a download would put back. The library is only right about those inside a
+// cell. At the start, it also takes out one that only a column of codes would have.
 fn unmarked(cell: Str) -> Text {
-  text = csv.unescape_formula(cell)
-  if has_bare_sign(text) { copy text.trim_prefix("'") } else { text }
+  quotes = cell[..leading_quotes(cell)]
+  text = quotes + csv.unescape_formula(cell).trim_start_chars("'")
+  if text.strip_prefix("'") is some(rest) and gets_first_mark(rest) { copy rest } else { text }
 }
 
 // Excel needs the byte-order mark to show letters outside ASCII.
