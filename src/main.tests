@@ -693,6 +693,19 @@ test "a name or a note keeps a quote of its own, and loses only a download's mar
   })
 }
 
+test "a note that looks like a formula is downloaded with a mark" {
+  with_server(() => {
+    (_, ann, bo) = set_up_sample()
+    _ = upload(ann, ["14,no,Ann,-£500", "359,no,Ann,+€20", "417,no,Ann, =1+1", "469,no,Ann,-$500"])
+    expect findings_in(ann).map(found => found.notes) == ["-£500", "+€20", " =1+1", "-$500"]
+
+    sheet = bo.get("{run_1}/checklist.csv").body
+    expect csv.rows(sheet, ',')[1..].map(cells => cells[3])
+      == ["'-£500", "'+€20", "' =1+1", "'-$500", ""]
+    expect result_of(upload_file(bo, sheet)) == (0, 4, 4, "failed")
+  })
+}
+
 test "a finding says who uploaded it and when, whoever the row names" {
   with_server(() => {
     (_, ann, bo) = set_up_sample()
