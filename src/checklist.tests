@@ -133,6 +133,8 @@ fn awkward(picks: [u8]) -> Text {
     "a",
     "true",
     "\u{feff}",
+    "\u{a0}",
+    "£",
   ]
   picks.map(pick => parts[Int(pick) % parts.size]).join("")
 }
@@ -146,7 +148,9 @@ fn expect_safe_round_trip(answer: Answer) {
     == List.filled_by(3, i => Entry { row: i + 3, position: sample[i + 1], answer })
   for cells in csv.rows(file, ',') {
     for cell in cells {
-      expect cell.get(0) is not some('=' | '+' | '-' | '@' | '\t' | '\r' | '\n')
+      expect cell.get(0) is not some('\t' | '\r' | '\n')
+      first = cell.char_list().first_where(char => not char.is_space())
+      expect first is not some('=' | '+' | '-' | '@')
     }
   }
 }
@@ -180,6 +184,17 @@ test "so does the longest text, though the download makes it longer" {
 test "so does a sign that no digit follows" {
   text = each("", "'", "''") + each("+", "-") + each("", ",", ".", "$", "€", "% ", "1")
   expect_safe_round_trip(Answer { intact: true, checked_by: text, notes: text })
+}
+
+test "so does any text that has a sign after any white space" (rest: Picks, last: Char) {
+  space = each("", " ", "\t", " \r\n", "\u{a0}", "\u{3000} ")
+  start = each("", "'") + space + each("=", "+", "-", "@")
+  end = "{last}".replace("\u{0}", " ")
+  expect_safe_round_trip(Answer {
+    intact: true,
+    checked_by: start + awkward(rest),
+    notes: "{start}{end}5",
+  })
 }
 
 test "a download marks only what a spreadsheet would run or convert, and marks it once" {
@@ -229,4 +244,17 @@ fn short_texts() -> List<Text> {
 test "so it does for every short text, at a cell's start and after a separator" {
   start = each("", "'", "a;'")
   for text in short_texts() { expect_stored_as_sent(start + text) }
+}
+
+test "every short text is downloaded safely, with each mark that the library gives it" {
+  for text in short_texts() {
+    expect_safe_round_trip(Answer { intact: true, checked_by: text, notes: text })
+
+    var sheet = csv.Writer.for_people(',', [:codes, :words])
+    sheet.write_row(["14", text])
+    shown = quote_counts(downloaded(text))
+    for at, count in quote_counts(csv.rows(sheet.take_text(), ',')[0][1]) {
+      expect shown[at] >= count
+    }
+  }
 }
