@@ -66,6 +66,8 @@ A row that lacks one gets 409, which says what it lacks, and any other bad row g
 
 **The service takes the auditor's word for a finding.** It never sees an entry, so `passed` only means that auditors said `yes` to every position. **Nor can it judge a reason,** so `cleared: x` is enough. A copy of an earlier upload or download can't clear a `no`, but its other rows count as new answers, so download it again before you carry on.
 
+A download puts a `'` before a name or a note whose first character, after any white space, is `=`, `+`, `-` or `@`, and before one such as `007` that a spreadsheet would change as a number. An upload takes out only a `'` that a download would put back. **A spreadsheet may still convert other text,** such as `Jan 5`, and a row that comes back changed is a new finding.
+
 ## How a log stands
 Auditors and staff see two more fields on a log. They cover every sample of every audit of that log, stopped audits included, and change as soon as a sample is stored or an upload is recorded.
 - `standing` is `failed` if any of those samples has failed, or else `open` if any is open, or else `passed`. A log with no sample is `unaudited`, even if it has an audit that hasn't drawn yet.
@@ -132,7 +134,7 @@ The database can't tell whether the positions are the seed's, which is what conf
 - That a draw follows the recipe above, favors no sample, and ends. The slowest, of a whole log of 100,000, takes about 1.2 million hashes.
 - That runs happen on time, use their own log's last report, and survive crashes and races.
 - That what's stored is what's shown, downloaded and confirmed, and that pages of samples are newest first.
-- That a checklist is read as a spreadsheet saves it with commas and in UTF-8, that a download has no formula, and that uploading one unchanged records nothing. No real spreadsheet is used.
+- That a checklist is read as a spreadsheet saves it with commas and in UTF-8, that names and notes are stored as sent apart from a download's marks, that a download has no formula, and that uploading one unchanged records nothing. No real spreadsheet is used.
 - That uploads follow the rules above, by comparing them with a plain model, and that each is recorded whole or not at all, in races and crashes too.
 - That an audit's counts and `?outcome=` agree with its samples.
 - That a log's `standing` and `passed_size`, and `?standing=`, agree with its own samples, by comparing them with a plain model. `passed_size` is read from each audit's last passed run, so it relies on a later run never having a smaller log size. The service's runs never do, but the database doesn't check that of a sample that another program adds.

@@ -12,66 +12,68 @@ pub type Notes = Text where it.char_count() <= 1000
 // What an auditor says of one position.
 pub data Answer is Row { intact: Bool, checked_by: CheckedBy, notes: Notes }
 
-// ## Writing
-
-// A spreadsheet won't round a long position, run a note or turn one into a date, since each of
-// those gets a '.
-fn new_sheet() -> csv.Writer { csv.Writer.for_people(',', [:codes, :words, :words, :words]) }
-
-// The writer leaves a sign alone if only a number's punctuation follows it, as in -$. This says
-// whether text is like that, after any ' marks.
-fn has_bare_sign(text: Str) -> Bool {
-  rest = text[text.skip(0, "'")..]
-  rest.get(0) is some('+' | '-') and csv.unescape_formula("'{rest}").starts_with("'")
-}
-
-fn mark_sign(text: Str) -> Text {
-  if has_bare_sign(text) { "'{text}" } else { text }
-}
+// ## Marks
 
 fn leading_quotes(text: Str) -> Int { text.skip(0, "'") }
 
-// Returns the cells of a row that a sheet wrote.
-fn cells_of(row: Str) -> List<Text> {
-  rows = csv.rows(row, ',') catch _ { panic("a writer's text is well formed") }
+// Text that begins with ' counts too, so that an upload can tell its own ' from a mark.
+fn is_like_formula(text: Str) -> Bool {
+  unicode.trim(text[leading_quotes(text)..]).get(0) is some('=' | '+' | '-' | '@')
+}
+
+// Returns a line of the file. A spreadsheet won't round a long position, run a note or turn it into
+// a number, since each of those gets a '.
+fn write_row(cells: [Text]) -> Text {
+  var sheet = csv.Writer.for_people(',', [:codes, :words, :words, :words])
+  sheet.write_row(cells)
+  line = sheet.take_text()
+  if not cells.any(cell => is_like_formula(cell)) { return line }
+
+  // The writer leaves some of those unmarked, such as -£500, and would double a mark that it was
+  // given. So they're marked afterward, and quoted as it quotes a row that has a formula.
+  var written = cells_in(line)
+  for i, cell in cells {
+    if is_like_formula(cell) and not has_first_mark(written[i], cell) { written[i].insert(0, "'") }
+  }
+
+  written.map(cell => "\"{cell.replace("\"", "\"\"")}\"").join(",") + "\r\n"
+}
+
+fn cells_in(line: Str) -> List<Text> {
+  rows = csv.rows(line, ',') catch _ { panic("a line that was just written is well formed") }
   rows[0]
 }
 
-// Whether a download puts a ' at the start of this name or note.
-fn gets_first_mark(text: Str) -> Bool {
-  var sheet = new_sheet()
-  sheet.write_row(["", mark_sign(text)])
-  leading_quotes(cells_of(sheet.take_text())[1]) > leading_quotes(text)
+fn has_first_mark(written: Str, text: Str) -> Bool {
+  leading_quotes(written) > leading_quotes(text)
 }
 
-// Takes out each ' that a download would put back. The library is only right about those inside a
-// cell. At the start, it also takes out one that only a column of codes would have.
+// Takes out each ' of a name or a note that a download would put back. The library is only right
+// about those inside a cell. At the start, it also takes out one that only a code would have.
 fn unmarked(cell: Str) -> Text {
-  quotes = cell[..leading_quotes(cell)]
-  text = quotes + csv.unescape_formula(cell).trim_start_chars("'")
-  if text.strip_prefix("'") is some(rest) and gets_first_mark(rest) { copy rest } else { text }
+  text = cell[..leading_quotes(cell)] + csv.unescape_formula(cell).trim_start_chars("'")
+  rest = text.strip_prefix("'") else return text
+  if has_first_mark(cells_in(write_row(["", rest]))[1], rest) { copy rest } else { text }
 }
+
+// ## Writing
 
 // Excel needs the byte-order mark to show letters outside ASCII.
-pub fn write_header() -> Text {
-  var sheet = new_sheet()
-  sheet.write_row(header)
-  "\u{feff}{sheet.take_text()}"
-}
+pub fn write_header() -> Text { "\u{feff}{write_row(header)}" }
 
 // Returns a row for each position, with its answer filled in if it has one.
 pub fn write_rows(positions: [Int], answers: Map<Int, Answer>) -> Text {
-  var sheet = new_sheet()
+  var rows = ""
   for position in positions {
     if answers.get(position) is some(answer) {
       intact = if answer.intact { "yes" } else { "no" }
-      sheet.write_row(["{position}", intact, mark_sign(answer.checked_by), mark_sign(answer.notes)])
+      rows.add(write_row(["{position}", intact, answer.checked_by, answer.notes]))
     } else {
-      sheet.write_row(["{position}", "", "", ""])
+      rows.add(write_row(["{position}", "", "", ""]))
     }
   }
 
-  sheet.take_text()
+  rows
 }
 
 // ## Reading
