@@ -1036,6 +1036,24 @@ test "every list, and the confidence, takes its own query names and no others" (
   })
 }
 
+// ## Ranges
+
+test "a sample size that's out of range is told the range" {
+  with_server(() => {
+    (_, ann) = set_up_log(1000)
+    for sample_size in [100_001, 0] {
+      for reply in [
+        register(ann, Plan { sample_size }),
+        ann.post("/redraw", "\{\"seed\":\"a\",\"log_size\":9,\"sample_size\":{sample_size}\}"),
+        ann.get("/confidence?log_size=9&sample_size={sample_size}&tampered=1"),
+      ] {
+        expect is_refused_for(reply, "sample_size")
+        expect reply.text_at("error").contains("must be 1 to 100000")
+      }
+    }
+  })
+}
+
 // ## A model
 // Three audits, whose numbers all differ, of two logs. No audit has the same id as its log.
 
