@@ -1054,6 +1054,56 @@ test "a sample size that's out of range is told the range" {
   })
 }
 
+// These are README.md's.
+table range_of(name: Str) -> (Int, Int) {
+  "size" or "log_size" => (0, (1 << 53) - 1)
+  "sample_size"        => (1, 100_000)
+  "tampered"           => (1, (1 << 53) - 1)
+  "catch_at_least"     => (1, 100)
+  "period_seconds"     => (60, 10 * 366 * 86_400)
+  else                 => panic("it has no range")
+}
+
+test "a number is taken at both ends of its range, and past either is told just that range" {
+  with_server(() => {
+    (kim, ann, _) = set_up_sample()
+    plan = "sample_size=100&tampered=100&catch_at_least=1"
+    routes: List<(TestClient, Text, Text, Text, Text)> = [
+      (kim, "POST", "/logs", `"name":"a",`, "size=1"),
+      (kim, "PUT", "/logs/1/size", "", "size=1"),
+      (ann, "POST", "/audits", `"log_id":1,"seed":"a",`, "{plan}&period_seconds=600"),
+      (ann, "POST", "{run_1}/confirm", `"seed":"a",`, "log_size=9"),
+      (ann, "POST", "/redraw", `"seed":"a",`, "log_size=9&sample_size=5"),
+      (ann, "GET", "/confidence", "", "log_size=9&{plan}"),
+    ]
+
+    for (caller, method, path, others, numbers) in routes {
+      for number in numbers.split('&') {
+        name = number.cut('=').0
+        (low, high) = range_of(name)
+        for value in [low - 1, low, high, high + 1] {
+          query = numbers.replace(number, "{name}={value}")
+          body = "\{{others}\"{query.replace("=", "\":").replace("&", ",\"")}\}"
+          reply = if method == "GET" {
+            caller.get("{path}?{query}")
+          } else {
+            caller.call(method, path, body)
+          }
+
+          if low <= value <= high {
+            // A log's name is taken, or its size would go down, only if the number was read.
+            expect reply.status() is 200 | 201
+              or reply.text_at("code") is "name_taken" | "log_shrank"
+          } else {
+            expect is_refused_for(reply, name)
+            expect reply.text_at("error").ends_with("must be {low} to {high}")
+          }
+        }
+      }
+    }
+  })
+}
+
 // ## A model
 // Three audits, whose numbers all differ, of two logs. No audit has the same id as its log.
 
