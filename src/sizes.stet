@@ -9,7 +9,7 @@ pub type LogSize = Int where 0 <= it <= max_log_size
 pub const max_sample_size = 100_000
 
 pub type SampleSize = Int where 0 <= it <= max_sample_size
-pub type RequestedSize = SampleSize where it >= 1
+pub type RequestedSize = Int where 1 <= it <= max_sample_size
 
 // The confidence takes a step for each position and each entry that has to be caught.
 pub const max_catch = 100
