@@ -1379,6 +1379,35 @@ test "no copy of an earlier checklist clears a no" (turns: [Turn; 4]) {
   })
 }
 
+// Each position has none, one or two answers. A second one is Bo's, so it may clear Ann's no.
+test "a sample's counts are the same whether its rows come in one upload or in many" (
+  answers: [(Bool?, Bool?); 5],
+  order: [u8; 5],
+) {
+  with_server(() => {
+    (_, ann, bo) = set_up_sample()
+    in_parts = audit_daily(ann, log_id: 1, sample_size: 5)
+    positions = [14, 359, 417, 469, 677]
+    for (by, notes, words) in [
+      (ann, "", answers.map(it => it.0)),
+      (bo, "cleared: wrong key", answers.map(it => it.1)),
+    ] {
+      rows = [0, 1, 2, 3, 4].filter_map(i => {
+        (order[i], "{positions[i]},{if try words[i] { "yes" } else { "no" }},,{notes}")
+      })
+
+      whole = result_of(upload(by, rows.map(row => row.1)))
+      var recorded = 0
+      for part in rows.sorted().chunks_by(row => row.0 % 2) {
+        recorded += result_of(upload(by, part.map(row => row.1), in_parts)).0
+      }
+
+      (checked, not_intact, outcome) = tally_in(ann.get(in_parts))
+      expect (recorded, checked, not_intact, outcome) == whole
+    }
+  })
+}
+
 // ## A model of standings
 // Log 1 has audit 2, log 2 has audits 1 and 3, and log 3 has none. A sample has at most one
 // position, so one row decides it.
@@ -1941,6 +1970,53 @@ test "the database itself keeps an account from clearing its own no, even behind
     // Once someone else has cleared it, she may agree.
     expect refusal_of_finding(3, 14, true, staff) is none
     expect refusal_of_finding(4, 14, true, ann) is none
+  })
+}
+
+type Direct { is_second_run: Bool, position: Int where 0 <= it < 3, intact: Bool, by: Uploader }
+
+// Another program's statement may have several runs' findings, and several for one position.
+test "the database itself counts findings right, however they're split among statements" (
+  statements: [(Direct, Direct, Direct?); 5],
+) {
+  with_server(() => {
+    (_, ann) = set_up_log(3)
+    paths = [
+      audit_daily(ann, log_id: 1, sample_size: 3),
+      audit_daily(ann, log_id: 1, sample_size: 3),
+    ]
+    var histories: List<List<Modeled>> = [[], []]
+    for (first, second, third) in statements {
+      var after = histories, rows = List<Text>(), clears_own_no = false
+      for new in [some(first), some(second), third].filter_map(it => it) {
+        index = if new.is_second_run { 1 } else { 0 }
+        earlier = after[index].filter(found => found.position == new.position)
+        if new.intact
+            and earlier.last()?.intact == false
+            and earlier.any(found => found.by == new.by and not found.intact) {
+          clears_own_no = true
+        }
+
+        after[index].push(Modeled {
+          position: new.position,
+          intact: new.intact,
+          notes: "",
+          by: new.by,
+        })
+
+        rows.push(
+          "({index + 1},1,{after[index].size},{new.position},{new.intact},a,b,2027-01-07,{new.by},c)"
+        )
+      }
+
+      refused =
+        refusal("insert into finding select * from unnest({rows.reversed()}::text[]::finding[])")
+      expect refused == if clears_own_no { some("nobody_clears_own_no") } else { none }
+      if not clears_own_no { histories = after }
+      for index, path in paths {
+        expect tally_in(ann.get(path)) == model_tally(histories[index])
+      }
+    }
   })
 }
 

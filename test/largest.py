@@ -151,9 +151,9 @@ def status_of(token, path, headers, body=None):
     return connection.getresponse().status
 
 
-def add_sample(auditor):
-    """Returns the path of a new sample of the largest size, from log 1."""
-    plan = {"log_id": 1, "seed": SEED, "sample_size": MAX_SAMPLE_SIZE, "tampered": 1}
+def add_sample(auditor, size=MAX_SAMPLE_SIZE):
+    """Returns the path of a new sample from log 1."""
+    plan = {"log_id": 1, "seed": SEED, "sample_size": size, "tampered": 1}
     audit = f"/audits/{call(auditor, '/audits', {**plan, 'period_seconds': 86_400})['id']}"
     wait_until(lambda: call(auditor, audit)["runs"])
     return f"{audit}/samples/1"
