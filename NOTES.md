@@ -21,6 +21,7 @@ None.
 15. A log is never `passed` while any of its samples is open or failed.
 16. A log's `standing` and `passed_size` come from its own samples, and never from another log's.
 17. A name or a note is stored exactly as sent, apart from the marks that a download would add.
+18. A sample's counts and outcome are the same whether its rows come in one upload or in many.
 
 ## Other rules
 - "Caught at least a stated number" takes two numbers. `tampered` is how many entries are supposed to be bad, and `catch_at_least` is how many of those the sample has to hold, which is 1 unless it's given.

@@ -123,7 +123,7 @@ These proofs cover the calculations and decisions, and not the code around them.
 - A stored sample is never changed or deleted, and no run has two.
 - A finding is for one of its sample's positions, comes after all of its run's earlier ones, and is never changed or deleted.
 - No account changes a `no` to `yes` where it has ever recorded `no`.
-- A sample's `checked`, `not_intact` and `outcome` are counted again from its findings whenever any are added, and a statement that sets them is refused. So it's `passed` only if every position's latest finding is `yes`.
+- A sample's `checked`, `not_intact` and `outcome` are brought up to date from each finding as it's added, and a statement that sets them is refused. So it's `passed` only if every position's latest finding is `yes`.
 - An audit's plan never changes, a stopped audit stays stopped, and no audit or log is deleted.
 - A log's size never goes down, its id never changes, and its keeper never has a role that sees seeds.
 - The admin's account has no stored token, which would outlast a change of ADMIN_TOKEN.
@@ -136,7 +136,9 @@ The database can't tell whether the positions are the seed's, which is what conf
 - That what's stored is what's shown, downloaded and confirmed, and that pages of samples are newest first.
 - That a checklist is read as a spreadsheet saves it with commas and in UTF-8, that names and notes are stored as sent apart from a download's marks, that a download has no formula, and that uploading one unchanged records nothing. No real spreadsheet is used.
 - That uploads follow the rules above, by comparing them with a plain model, and that each is recorded whole or not at all, in races and crashes too.
+- That a sample's counts and outcome are the same whether its rows come in one upload or in many, and that an upload only reads the findings at its own positions. So it takes about as long at the end of a sample as at its start.
 - That an audit's counts and `?outcome=` agree with its samples.
 - That a log's `standing` and `passed_size`, and `?standing=`, agree with its own samples, by comparing them with a plain model. `passed_size` is read from each audit's last passed run, so it relies on a later run never having a smaller log size. The service's runs never do, but the database doesn't check that of a sample that another program adds.
 - That no reply to a keeper depends on a seed, a sample or a finding. One scene is played with two different audits, and another with two different uploads, and the keeper's replies from every route are compared. How long a reply takes isn't compared.
+- That the lists and `/confidence` refuse other query names, and that a number that's out of range is told its range.
 - Who may see and do what, and that every route refuses a replaced token, even in a request that had begun to arrive. A download that's already being sent can go on for up to 30 seconds.

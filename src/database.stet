@@ -295,5 +295,72 @@ pub Migrations is db.Schema {
       "index_audit_by_log",
       "create index concurrently if not exists audit_by_log on audit (log_id)",
     ),
+
+    // This takes the place of create_finding's count of the whole run. Each new finding replaces
+    // the one before it at its position, so the tally moves by the difference. That counts every
+    // finding just once, since a statement's numbers have to follow on from those in the locked
+    // tally.
+    //
+    // With stale statistics, Postgres may read the whole run for each lookup. So each asks for an
+    // order that only finding_by_position has, and sorting is off. With `position =`, the primary
+    // key would have that order too.
+    db.step(
+      "tally_only_new_findings",
+      """
+        create or replace function tally_findings() returns trigger
+        language plpgsql set search_path from current set enable_sort = off set jit = off as $$
+        declare
+          this record;
+          tallied bigint;
+          change record;
+        begin
+          for this in
+            select audit_id, run, count(*) as findings, min(number) as low, max(number) as high
+            from added group by audit_id, run
+          loop
+            if exists (
+              select position from added where audit_id = this.audit_id and run = this.run
+              except
+              select unnest(positions) from sample where audit_id = this.audit_id and run = this.run
+            ) then
+              raise check_violation using constraint = 'finding_is_in_sample';
+            end if;
+
+            select findings into strict tallied from tally
+            where audit_id = this.audit_id and run = this.run for update;
+            if (this.low, this.high) <> (tallied + 1, tallied + this.findings) then
+              raise check_violation using constraint = 'findings_have_no_gap';
+            end if;
+
+            select count(*) filter (where previous.intact is null) as checked,
+              count(*) filter (where not added.intact)
+                - count(*) filter (where not previous.intact) as not_intact,
+              bool_or((
+                select true from finding
+                where audit_id = this.audit_id and run = this.run and position >= added.position
+                  and (position, number) < (added.position, added.number)
+                  and account_id = added.account_id and not intact
+                order by position desc, number desc limit 1
+              )) filter (where added.intact and not previous.intact) as clears_own_no
+            into change
+            from added left join lateral (
+              select intact from finding
+              where audit_id = this.audit_id and run = this.run and position >= added.position
+                and (position, number) < (added.position, added.number)
+              order by position desc, number desc limit 1) previous on true
+            where added.audit_id = this.audit_id and added.run = this.run;
+
+            if change.clears_own_no then
+              raise check_violation using constraint = 'nobody_clears_own_no';
+            end if;
+
+            update tally set findings = this.high, checked = checked + change.checked,
+              not_intact = not_intact + change.not_intact
+            where audit_id = this.audit_id and run = this.run;
+          end loop;
+          return null;
+        end $$
+        """,
+    ),
   ]
 }

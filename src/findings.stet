@@ -114,7 +114,7 @@ type Effect = is_repeat | adds | cannot_clear(Lack)
 
 // What a run's findings at one position say of an uploaded row. `has_said_no` is whether its
 // uploader recorded a `no` in any of them, and `has_same_notes` whether any has its notes.
-data Past { latest: Answer, has_said_no: Bool, has_same_notes: Bool }
+data Past is Row { latest: Answer, has_said_no: Bool, has_same_notes: Bool }
 
 // Returns what a row does. It has no past if its position has no finding.
 fn effect_of(answer: Answer, past: Past?) -> Effect uses nothing {
@@ -202,7 +202,7 @@ fn record(auditor: Auditor, edit tx: Tx, upload: Upload) -> Recorded {
 
   new = new_entries(auditor, edit tx, upload)
 
-  // It's one statement, since the database counts the run again after each.
+  // It's one statement, since the database reads the sample's positions after each.
   tx.execute("""
     insert into {access.own_findings(auditor)}
       (audit_id, run, number, position, intact, checked_by, notes, recorded_at, account_id, account_name)
@@ -225,29 +225,11 @@ fn record(auditor: Auditor, edit tx: Tx, upload: Upload) -> Recorded {
 // Returns the entries that add a finding, or fails with 409 for the file's first row that can't
 // clear its `no`.
 fn new_entries(auditor: Auditor, edit tx: Tx, upload: Upload) -> List<Entry> {
-  findings = findings_of(auditor, upload.audit_id, upload.run)
-  own_noes = Set.of(tx.all<Int>("""
-    select distinct position from {findings}
-    where account_id = {auditor.user.account_id()} and not intact
-    """))
-
   var new = List<Entry>(), refused = List<(Int, Literal)>()
   for batch in upload.entries.chunks(batch_size) {
-    positions = batch.map(entry => entry.position)
-    answers = latest_answers(edit tx, findings, positions)
-    with_same_notes = Set.of(tx.all<Int>("""
-      select distinct position from {findings} where (position, notes) in (
-        select * from unnest({positions}::bigint[], {batch.map(entry => entry.answer.notes)}::text[]))
-      """))
-
+    pasts = pasts_of(auditor, edit tx, findings_of(auditor, upload.audit_id, upload.run), batch)
     for entry in batch {
-      past = answers.get(entry.position).map(latest => Past {
-        latest,
-        has_said_no: own_noes.has(entry.position),
-        has_same_notes: with_same_notes.has(entry.position),
-      })
-
-      match effect_of(entry.answer, past) {
+      match effect_of(entry.answer, pasts.get(entry.position)) {
         :is_repeat => {}
         :adds => new.push(entry)
         :cannot_clear(lack) => refused.push((entry.row, lack.need))
@@ -260,4 +242,33 @@ fn new_entries(auditor: Auditor, edit tx: Tx, upload: Upload) -> List<Entry> {
   }
 
   new
+}
+
+data PastAt is Row { position: Int, past: Past }
+
+// Returns the past of each entry that has one, by position. It reads no other position's findings.
+fn pasts_of(
+  auditor: Auditor,
+  edit tx: Tx,
+  findings: sql.Rows<Findings>,
+  entries: [Entry],
+) -> Map<Int, Past> {
+  // With stale statistics, Postgres may read the whole run for each entry. So this asks for an
+  // order that only finding_by_position has, and turns sorting off. With `position =`, the primary
+  // key would have that order too.
+  tx.execute("select set_config('enable_sort', 'off', true), set_config('jit', 'off', true)")
+  found = tx.all<PastAt>("""
+    select past.*
+    from unnest(
+      {entries.map(entry => entry.position)}::bigint[],
+      {entries.map(entry => entry.answer.notes)}::text[]
+    ) entry (position, notes), lateral (
+      select position, intact, checked_by, notes,
+        bool_or(account_id = {auditor.user.account_id()} and not intact) over here as has_said_no,
+        bool_or(notes = entry.notes) over here as has_same_notes
+      from {findings} where position between entry.position and entry.position
+      window here as (partition by position)
+      order by position desc, number desc limit 1) past
+    """)
+  Map.of(found, at => (at.position, at.past))
 }

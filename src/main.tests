@@ -782,6 +782,29 @@ test "samples that an earlier release stored take findings" {
   })
 }
 
+// How many migrations there were while any notes could clear a no, and each upload counted its run.
+const recounting_release = 28
+
+test "findings that an earlier release stored stand, and new ones are counted on from them" {
+  old_rows: Sql = """
+    insert into account (name, role) values ('kim', 'keeper');
+    insert into log values (1, 2, 'payments', 3, now());
+    insert into audit values (1, 1, 1, '2027-Q1', 5, 600, 100, 1, 1, null);
+    insert into sample values (1, 1, now(), now(), 3, now(), 1, array[0, 1, 2]);
+    insert into finding values
+      (1, 1, 1, 0, false, '', '', now(), 1, 'admin'),
+      (1, 1, 2, 0, true, '', 'looks fine', now(), 9, 'bo'),
+      (1, 1, 3, 1, false, '', 'cleared: not yet', now(), 1, 'admin')
+    """
+  test_db.run(main, database.Migrations.steps[..recounting_release], inserts: [old_rows], () => {
+    ann = add_account("ann", :auditor)
+    expect result_of(upload_file(ann, ann.get("{run_1}/checklist.csv").body)) == (0, 2, 1, "failed")
+    expect is_refused(upload(admin(), ["1,yes,,cleared: wrong key"]), 409, row: 2)
+    expect is_refused(upload(ann, ["1,yes,,cleared: not yet"]), 409, row: 2)
+    expect result_of(upload(ann, ["1,yes,,cleared: wrong key", "2,yes,,"])) == (2, 3, 0, "passed")
+  })
+}
+
 // ## Standings
 
 // Returns a log's `standing` and `passed_size`, which have to be the same alone and in the list.
@@ -2041,6 +2064,11 @@ test "the database itself keeps findings as they are, and in their order" {
     expect refusal("""
       with gone as (delete from finding returning *)
       insert into finding select 1, 2, 1, 14, true, '', '', now(), 1, '' from gone
+      """)
+      == "findings_have_no_gap"
+    expect refusal("""
+      with gone as (delete from finding returning *)
+      insert into finding select 1, 2, 2, 14, true, '', '', now(), 1, '' from gone
       """)
       == "finding_is_kept"
     expect admin().get(path).body == seen.body

@@ -23,11 +23,11 @@ def statistic(view, column):
     return int(sql(f"select sum({column}) from {view} where relname = 'finding'"))
 
 
-def argue(ann, bo, sample, positions):
+def argue(ann, bo, sample, positions, sizes):
     """Sends 40 small uploads, and returns how many findings they record."""
     recorded = 0
     for _ in range(10):
-        chosen = rng.sample(positions, rng.choice([1, 10, 100]))
+        chosen = rng.sample(positions, rng.choice(sizes))
         cleared = filled_in(chosen, "yes", f"cleared: {rng.random()}")
         assert upload(ann, sample, filled_in(chosen, "yes", "fine"))[0] == len(chosen)
         assert upload(ann, sample, filled_in(chosen, "no", ""))[0] == len(chosen)
@@ -48,11 +48,11 @@ with two_servers() as (keeper, ann):
         sample = add_sample(ann, SAMPLE_SIZE)
         positions = call(ann, sample)["positions"]
         sql("analyze finding")
-        recorded += argue(ann, bo, sample, positions)
+        recorded += argue(ann, bo, sample, positions, [1])
         recorded += upload(ann, sample, filled_in(positions[1000:], "yes", ""))[0]
         if is_analyzed_again:
             sql("analyze finding")
-        recorded += argue(ann, bo, sample, positions)
+        recorded += argue(ann, bo, sample, positions, [1, 10, 100])
 
 # A connection reports its counts when it ends, if not before.
 wait_until(lambda: statistic("pg_stat_user_tables", "n_tup_ins") == recorded)
