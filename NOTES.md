@@ -50,7 +50,8 @@ None.
 - An upload's rows are numbered as a spreadsheet shows them, with the header as row 1. So an empty row counts, unless it's above the header, and a line break inside a cell doesn't.
 - A row is wholly empty if none of its cells has anything in it, not even a space. Any other row needs exactly four cells of UTF-8 text with no NUL, and is checked even if its `intact` is blank.
 - An upload is read as CSV whatever its Content-Type says, since some systems label a .csv file as Excel's.
-- A download puts a `'` in a name or a note that looks like a formula or a number, as in `'=1+1` or `'007`, and before a formula that follows a separator inside one, as in `a;'=1`. An upload takes out a `'`, even one that was typed, just where a download of the remaining text would put it back, and then counts the characters. The rest is kept exactly, with any spaces around it. A text's own opening `'` may be downloaded doubled, as in `''3f2a9c' was expected`, which reads back the same.
+- A download puts a `'` in a name or a note that looks like a formula or a number, as in `'=1+1` or `'007`, and before a formula that follows a separator inside one, as in `a;'=1`. The white space that may come before a sign is Unicode's, so it includes a no-break space.
+- An upload takes out a `'`, even one that was typed, just where a download of the remaining text would put it back, and then counts the characters. The rest is kept exactly, with any spaces around it. A text's own opening `'` may be downloaded doubled, as in `''3f2a9c' was expected`, which reads back the same.
 - Nothing may come before the `cleared:` that clears a `no`, not even a space. Notes are new if they differ at all from the earlier ones, even in case or spacing. A row that lacks several things is told the first of: the account, `cleared:`, a reason, new notes.
 - A download shows the findings as they were when it began. If it's over 16 MiB, it has to be uploaded in parts.
 - An empty `?outcome=` filters nothing.

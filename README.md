@@ -64,7 +64,7 @@ Changing a `no` to `yes` takes all of these:
 
 A row that lacks one gets 409, which says what it lacks, and any other bad row gets 400, which comes first. A refused upload records nothing, and names its first row at fault, where the header is row 1.
 
-**The service takes the auditor's word for a finding.** It never sees an entry, so `passed` only means that auditors said `yes` to every position. **Nor can it judge a reason,** so `cleared: x` is enough. A copy of an earlier upload or download can't clear a `no`, but its other rows count as new answers, so download it again before you carry on.
+**The service takes the auditor's word for a finding.** It never sees an entry, so `passed` only means that auditors said `yes` to every position. **Nor can it judge a reason,** so `cleared: x` is enough. A copy of a download, or of an upload that was accepted, can't clear a `no`, but its other rows count as new answers, so download it again before you carry on.
 
 A download puts a `'` before a name or a note whose first character, after any white space, is `=`, `+`, `-` or `@`, and before one such as `007` that a spreadsheet would change as a number. An upload takes out only a `'` that a download would put back. **A spreadsheet may still convert other text,** such as `Jan 5`, and a row that comes back changed is a new finding.
 
@@ -107,7 +107,7 @@ test/largest.py has this in Python.
 - The confidence lies between 0 and 1, and a larger sample never has a lower one, for the same log size, `tampered` and `catch_at_least`. It's 1 exactly when the sample can't miss. If the sample can't catch enough, it's 0.
 - The sample that a run sends to the database has the positions and the confidence that its audit's seed and numbers give, for the log size that's stored with it.
 - From a run's due time, its period and when it began, the next run is worked out as the first time on the schedule after that beginning, until the year 10000.
-- Taken by itself, an uploaded answer counts as a new finding, with two exceptions. One is a repeat of the latest finding. The other is a `yes` after a `no`, unless its notes begin with `cleared:` and give a reason, no earlier finding there has those notes, and its account has never said `no` there. Finding out those last two is only tested. So a new `no` is never the reason for a 409, but it's still not recorded if the rest of its upload is refused.
+- Taken by itself, an uploaded answer counts as a new finding, with two exceptions. One is a repeat of the latest finding. The other is a `yes` after a `no`, unless its notes begin with `cleared:` in any case and go on to something that isn't blank, no earlier finding there has those notes, and its account has never said `no` there. Finding out those last two is only tested. So a new `no` is never the reason for a 409, but it's still not recorded if the rest of its upload is refused.
 - The check of who may see a log's standing turns away a keeper, and lets in auditors and staff.
 
 These proofs cover the calculations and decisions, and not the code around them. It's only tested that each is given the right request, audit, log, role or earlier findings, and that its answer is acted on, stored and shown.
