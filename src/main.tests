@@ -267,6 +267,38 @@ test "every auditor sees an audit, but only its own or staff can stop it" {
   })
 }
 
+test "an audit outlasts its auditor's token, which a repeated request replaces again" {
+  with_server(() => {
+    (_, ann) = set_up_log(1000)
+    _ = register(ann, Plan { period_seconds: 60, tampered: 1 })
+    wait_for_runs(ann, 1)
+
+    retrying = admin().with_header("idempotency-key", "k")
+    replies = [1, 2].map(_ => retrying.post("/accounts/3/token", ""))
+    expect replies.map(reply => reply.status()) == [201, 201]
+    clients = replies.map(reply => with_token("ann", reply.text_at("token")))
+    expect clients.map(client => client.get("/audits/1").status()) == [401, 200]
+
+    wait_for_runs(clients[1], 2, within: 65s)
+    expect clients[1].post("/audits/1/stop", "").json_at("next_run_at") == "null"
+  })
+}
+
+test "audits are listed in pages, oldest first, each with its open runs" {
+  with_server(() => {
+    (_, ann) = set_up_log(1000)
+    for _ in 0..3 { _ = audit_daily(ann, log_id: 1, sample_size: 5) }
+
+    first = ann.get("/audits?limit=2")
+    last = ann.get("/audits?limit=2&after={first.text_at("next")}")
+    expect first.int_at("items.size") == 2 and last.int_at("items.size") == 1
+    expect not last.contains(`"next":`)
+    for (page, at, id) in [(first, 0, 1), (first, 1, 2), (last, 0, 3)] {
+      expect page.int_at("items.{at}.id") == id and page.int_at("items.{at}.open_runs") == 1
+    }
+  })
+}
+
 // ## Runs
 
 test "each run samples the log at its current size" {
@@ -451,6 +483,15 @@ test "a position that a spreadsheet would round is marked as text" {
     wait_for_runs(ann, 1)
     rows = ann.get("/audits/1/samples/1/checklist.csv").body.lines()
     expect rows[1..] == [`"'1144616071228658","","",""`, `"'2600656335297315","","",""`]
+  })
+}
+
+test "a position of 11 digits has no mark, and one of 12 has" {
+  with_server(() => {
+    (_, ann) = set_up_log(200_000_000_000)
+    sample = audit_daily(ann, log_id: 1, sample_size: 2)
+    rows = ann.get("{sample}/checklist.csv").body.lines()
+    expect rows[1..] == ["26692601382,,,", `"'153188190039","","",""`]
   })
 }
 
@@ -673,6 +714,18 @@ test "a no is only cleared by new notes that say so, and give a reason" {
   })
 }
 
+test "a 409 speaks of the account first, and a space or a capital in the notes counts" {
+  with_server(() => {
+    (_, ann, bo) = set_up_sample()
+    _ = upload(ann, ["14,no,Ann,cleared: not yet"])
+    own = upload(ann, ["14,yes,Ann,looks fine"])
+    expect is_refused(own, 409, row: 2) and own.contains("an account that never recorded one")
+    spaced = upload(bo, ["14,yes,Bo, cleared: x"])
+    expect is_refused(spaced, 409, row: 2) and spaced.contains("notes that begin with")
+    expect result_of(upload(bo, ["14,yes,Bo,Cleared: not yet"])) == (1, 1, 0, "open")
+  })
+}
+
 test "a name or a note keeps a quote of its own, and loses only a download's mark" {
   with_server(() => {
     (_, ann, bo) = set_up_sample()
@@ -771,6 +824,17 @@ test "findings belong to one run, and one no fails it whatever the audit has to 
     }
 
     expect tally_in(ann.get(run_1)) == (1, 1, "failed") and history_in(ann) == ["14 false ann"]
+  })
+}
+
+test "an upload may be labeled as Excel's, and have a key that was used on another route" {
+  with_server(() => {
+    (_, auditor) = set_up_log(1000)
+    ann = auditor.with_header("idempotency-key", "k")
+    sample = audit_daily(ann, log_id: 1, sample_size: 5)
+    reply = ann.with_header("content-type", "application/vnd.ms-excel")
+      .call_with_bytes("POST", "{sample}/findings", "{checklist_heading}14,yes,Ann,")
+    expect result_of(reply) == (1, 1, 0, "open")
   })
 }
 
@@ -942,6 +1006,18 @@ test "another auditor confirms a sample with its seed and log size, after the lo
     expect confirm(bo, "2027-Q1", 1001).json_at("confirmed") == "false"
     expect confirm(bo, "2027-Q1", 1000, run: 2).status() == 404
     expect confirm(kim, "2027-Q1", 1000).status() == 403
+  })
+}
+
+test "a sample of the whole log is confirmed with any seed, but only with its own log size" {
+  with_server(() => {
+    (_, ann) = set_up_log(3)
+    expect ann.get(audit_daily(ann, log_id: 1, sample_size: 3)).json_at("positions") == "[0,1,2]"
+    expect confirm(ann, "2027-Q3", 3).json_at("confirmed") == "true"
+    expect confirm(ann, "2027-Q3", 4).json_at("confirmed") == "false"
+
+    redrawn = ann.post("/redraw", `{"seed":"2027-Q3","log_size":4,"sample_size":3}`)
+    expect redrawn.json_at("positions") == "[0,1,2]"
   })
 }
 
@@ -1124,6 +1200,21 @@ test "a number is taken at both ends of its range, and past either is told just 
         }
       }
     }
+  })
+}
+
+test "a name has 1 to 100 characters, and a seed up to 200, however many bytes they take" {
+  with_server(() => {
+    (kim, ann) = set_up_log(1000)
+    for (length, status) in [(0, 400), (100, 201), (101, 400)] {
+      name = "é".repeat(length)
+      account = json.object().put("name", name).put("role", "auditor").finish()
+      expect admin().post("/accounts", account).status() == status
+      expect add_log(kim, 1000, name).status() == status
+    }
+
+    expect register(ann, Plan { seed: "é".repeat(200) }).status() == 201
+    expect register(ann, Plan { seed: "é".repeat(201) }).status() == 400
   })
 }
 
