@@ -4,7 +4,6 @@ import json { Json }
 import keys { FakeKeys }
 import sql
 import tasks
-import time
 import server/access_test { Customer }
 import server/db { Schema }
 import server/scenarios {
@@ -15,10 +14,16 @@ import server/test_db
 import server/two_worlds
 import ./detection { Confidence }
 import ./sampling
+import ./scenes/helpers {
+  Found, Plan, add_account, add_log, admin, audit_daily, checklist_heading, confirm, counts_in,
+  findings_in, history_in, is_refused, is_refused_for, moment_at, pages_of_logs, pages_of_runs,
+  refusal, register, report_size, result_of, run_1, set_up_log, set_up_sample, standing_of,
+  standings, tally_in, upload, upload_file, wait_for_runs, with_token,
+}
 
 with scenarios
 
-const admin_token: Str = "the admin's token for tests"
+pub const admin_token: Str = "the admin's token for tests"
 
 // The test database accepts any client, so its password is empty.
 with Keys, KeyChecks =
@@ -28,51 +33,6 @@ with Keys, KeyChecks =
 const first_release = 10
 
 fn with_server(scene: fn()) { test_db.run(main, database.Migrations.steps, scene) }
-
-fn with_token(name: Str, token: Str) -> TestClient {
-  as_user(name).with_header("authorization", "Bearer {token}")
-}
-
-fn admin() -> TestClient { with_token("admin", admin_token) }
-
-fn add_account(name: Str, role: Role) -> TestClient {
-  body = json.object().put("name", name).put("role", role).finish()
-  id = admin().post("/accounts", body).int_at("id")
-  with_token(name, admin().post("/accounts/{id}/token", "").text_at("token"))
-}
-
-fn add_log(keeper: TestClient, size: Int, name: Str = "payments") -> Reply {
-  keeper.post("/logs", json.object().put("name", name).put("size", size).finish())
-}
-
-fn report_size(keeper: TestClient, size: Int) -> Reply {
-  keeper.put("/logs/1/size", json.object().put("size", size).finish())
-}
-
-// An audit's body, with no ranges, so that a test can send a bad one.
-data Plan is Json {
-  log_id: Int = 1,
-  seed: Text = "2027-Q1",
-  sample_size: Int = 5,
-  period_seconds: Int = 600,
-  tampered: Int = 100,
-  catch_at_least: Int? = none,
-}
-
-fn register(auditor: TestClient, plan: Plan = Plan {}) -> Reply {
-  auditor.post("/audits", json.encode(plan))
-}
-
-// Returns the keeper of log 1, and an auditor.
-fn set_up_log(size: Int) -> (TestClient, TestClient) {
-  kim = add_account("kim", :keeper)
-  expect add_log(kim, size).status() == 201
-  (kim, add_account("ann", :auditor))
-}
-
-fn wait_for_runs(auditor: TestClient, runs: Int, within: Duration = 5s) {
-  expect becomes_true(within, () => auditor.get("/audits/1").int_at("runs") == runs)
-}
 
 // ## Accounts
 
@@ -352,10 +312,6 @@ test "a stopped audit draws no more, and keeps its samples" {
   })
 }
 
-fn moment_at(reply: Reply, path: Str) -> Moment {
-  time.parse(reply.text_at(path)) else panic("it's a time")
-}
-
 test "after an outage an audit runs once, and goes back to its schedule" {
   with_server(() => {
     (_, ann) = set_up_log(1000)
@@ -401,22 +357,7 @@ test "a sample says when its log's size was last reported, however long ago" {
 
 // ## Lists
 
-data Listed is Json { audit_id: Int, run: Int }
-data Listing is Json { items: List<Listed>, next: Text? }
-
 fn range_down(from: Int, to: Int) -> List<Int> { List.filled_by(from - to + 1, i => from - i) }
-
-// Returns the runs on each page of audit 1's samples.
-fn pages_of_runs(auditor: TestClient, limit: Str, between_pages: fn()) -> List<List<Int>> {
-  var pages = List<List<Int>>(), after = ""
-  loop {
-    page = json.decode<Listing>(auditor.get("/audits/1/samples?{limit}after={after}").body)
-    expect page.items.all(item => item.audit_id == 1)
-    pages.push(page.items.map(item => item.run))
-    after = page.next else return pages
-    between_pages()
-  }
-}
 
 test "pages of samples are newest first, with none missed or repeated as more are drawn" {
   with_server(() => {
@@ -457,8 +398,6 @@ test "a page has at most 100 samples" {
 
 // ## Checklists
 
-const checklist_heading: Str = "\u{feff}position (from zero),intact,checked by,notes\r\n"
-
 test "a checklist has a row for each position" {
   with_server(() => {
     (kim, ann) = set_up_log(1000)
@@ -496,16 +435,6 @@ test "a position of 11 digits has no mark, and one of 12 has" {
 }
 
 // ## Outcomes
-
-// Returns `checked`, `not_intact` and `outcome` from a sample, or from the reply to an upload.
-fn tally_in(reply: Reply, at: Str = "") -> (Int, Int, Text) {
-  (reply.int_at("{at}checked"), reply.int_at("{at}not_intact"), reply.text_at("{at}outcome"))
-}
-
-// Returns an audit's `open_runs` and `failed_runs`.
-fn counts_in(reply: Reply, at: Str = "") -> (Int, Int) {
-  (reply.int_at("{at}open_runs"), reply.int_at("{at}failed_runs"))
-}
 
 test "a new sample is open unless it's empty, and its audit counts the open ones" {
   with_server(() => {
@@ -558,62 +487,6 @@ test "samples that an earlier release stored have outcomes" {
 }
 
 // ## Findings
-
-const run_1: Str = "/audits/1/samples/1"
-
-// Returns Kim, Ann and Bo, once audit 1's first run has 14, 359, 417, 469 and 677.
-fn set_up_sample() -> (TestClient, TestClient, TestClient) {
-  (kim, ann) = set_up_log(1000)
-  _ = register(ann)
-  wait_for_runs(ann, 1)
-  (kim, ann, add_account("bo", :auditor))
-}
-
-fn upload_file(caller: TestClient, file: Str, sample: Str = run_1) -> Reply {
-  caller.with_header("content-type", "text/csv").call_with_bytes("POST", "{sample}/findings", file)
-}
-
-fn upload(caller: TestClient, rows: [Text], sample: Str = run_1) -> Reply {
-  upload_file(caller, "{checklist_heading}{rows.join("\r\n")}", sample)
-}
-
-// Returns `recorded`, `checked`, `not_intact` and `outcome`.
-fn result_of(reply: Reply) -> (Int, Int, Int, Text) {
-  expect reply.status() == 200
-  (checked, not_intact, outcome) = tally_in(reply)
-  (reply.int_at("recorded"), checked, not_intact, outcome)
-}
-
-fn is_refused(reply: Reply, status: Int, row: Int) -> Bool {
-  reply.status() == status and reply.contains("In row {row},")
-}
-
-data Found is Json {
-  position: Int,
-  intact: Bool,
-  checked_by: Text,
-  notes: Text,
-  recorded_at: Moment,
-  account_id: Int,
-  account_name: Text,
-}
-
-data FoundPage is Json { items: List<Found>, next: Text? }
-
-// Returns all of a run's findings, which it reads four at a time.
-fn findings_in(auditor: TestClient, sample: Str = run_1) -> List<Found> {
-  var all = List<Found>(), after = ""
-  loop {
-    page =
-      json.decode_strict<FoundPage>(auditor.get("{sample}/findings?limit=4&after={after}").body)
-    all.extend(page.items)
-    after = page.next else return all
-  }
-}
-
-fn history_in(auditor: TestClient, sample: Str = run_1) -> List<Text> {
-  findings_in(auditor, sample).map(found => "{found.position} {found.intact} {found.account_name}")
-}
 
 test "a sample goes from open to failed to passed, as its checklist comes back" {
   with_server(() => {
@@ -871,34 +744,6 @@ test "findings that an earlier release stored stand, and new ones are counted on
 
 // ## Standings
 
-// Returns a log's `standing` and `passed_size`, which have to be the same alone and in the list.
-fn standing_of(auditor: TestClient, id: Int) -> Text {
-  log = auditor.get("/logs/{id}")
-  expect auditor.get("/logs").json_at("items.{id - 1}") == log.body
-  "{log.text_at("standing")} {log.json_at("passed_size")}"
-}
-
-data ListedLog is Json { id: Int }
-data LogListing is Json { items: List<ListedLog>, next: Text? }
-
-// Returns the ids on each page of logs.
-fn pages_of_logs(caller: TestClient, query: Str) -> List<List<Int>> {
-  var pages = List<List<Int>>(), after = ""
-  loop {
-    page = json.decode<LogListing>(caller.get("/logs?{query}&after={after}").body)
-    pages.push(page.items.map(item => item.id))
-    after = page.next else return pages
-  }
-}
-
-// Registers a daily audit, and waits for its first run. Returns that sample's path.
-fn audit_daily(auditor: TestClient, log_id: Int, sample_size: Int) -> Text {
-  id = register(auditor, Plan { log_id, sample_size, period_seconds: 86_400 }).int_at("id")
-  sample = "/audits/{id}/samples/1"
-  expect becomes_true(5s, () => auditor.get(sample).status() == 200)
-  sample
-}
-
 test "a log's standing follows the samples of all of its audits" {
   with_server(() => {
     (kim, ann) = set_up_log(1000)
@@ -974,8 +819,6 @@ test "a keeper's log has neither its standing nor its passed size" {
   })
 }
 
-const standings: List<Text> = ["failed", "open", "passed", "unaudited"]
-
 test "a keeper can't filter their logs by standing" {
   with_server(() => {
     (kim, _) = set_up_log(1000)
@@ -987,11 +830,6 @@ test "a keeper can't filter their logs by standing" {
 }
 
 // ## Redrawing
-
-fn confirm(auditor: TestClient, seed: Str, log_size: Int, run: Int = 1) -> Reply {
-  body = json.object().put("seed", seed).put("log_size", log_size).finish()
-  auditor.post("/audits/1/samples/{run}/confirm", body)
-}
 
 test "another auditor confirms a sample with its seed and log size, after the log has grown" {
   with_server(() => {
@@ -1057,10 +895,6 @@ test "an auditor can redraw a sample or size one without an audit" {
 }
 
 // ## Queries
-
-fn is_refused_for(reply: Reply, name: Str) -> Bool {
-  reply.status() == 400 and reply.text_at("field") == name and reply.text_at("error").contains(name)
-}
 
 test "a query name that the route doesn't take is refused by name" {
   with_server(() => {
@@ -1835,19 +1669,6 @@ test "whatever fails, an upload is recorded whole or not at all, and once" {
 }
 
 // ## The database's own rules
-
-// Sends a statement as another program would, and returns the name of the rule that refused it.
-fn refusal(statement: sql.Statement) -> Text? {
-  with db.Pool = db.new_pool(), db.Db = test_db.of_scene() {
-    db.transaction(tx => { _ = tx.execute(statement) }) catch e {
-      if e.cause is :constraint(name) { return "{name}" }
-      why = "{e.detail()}"
-      return copy why.trim_prefix("it broke the rule ")
-    }
-  }
-
-  none
-}
 
 test "the database itself keeps samples as they are, and logs from shrinking" {
   with_server(() => {
