@@ -16,9 +16,9 @@ import ./detection { Confidence }
 import ./sampling
 import ./scenes/helpers {
   Found, Plan, add_account, add_log, admin, audit_daily, checklist_heading, confirm, counts_in,
-  findings_in, history_in, is_refused, is_refused_for, moment_at, pages_of_logs, pages_of_runs,
-  refusal, register, report_size, result_of, run_1, set_up_log, set_up_sample, standing_of,
-  standings, tally_in, upload, upload_file, wait_for_runs, with_token,
+  findings_in, history_in, is_refused, is_refused_for, moment_at, pages_of, pages_of_logs,
+  pages_of_runs, runs_in, refusal, register, report_size, result_of, run_1, set_up_log,
+  set_up_sample, standing_of, standings, tally_in, upload, upload_file, wait_for_runs, with_token,
 }
 
 with scenarios
@@ -369,13 +369,13 @@ test "pages of samples are newest first, with none missed or repeated as more ar
       wait_for_runs(ann, runs)
     }
 
-    pages = pages_of_runs(ann, "limit=4&", () => {
+    pages = pages_of(ann, "/audits/1/samples", "limit=4", () => {
       move_clock(10m)
       wait(2s)
     })
 
-    expect pages == [[11, 10, 9, 8], [7, 6, 5, 4], [3, 2, 1]]
-    expect pages_of_runs(ann, "limit=13&", () => {}) == [range_down(13, 1)]
+    expect runs_in(pages) == [[11, 10, 9, 8], [7, 6, 5, 4], [3, 2, 1]]
+    expect pages_of_runs(ann, "limit=13") == [range_down(13, 1)]
     expect ann.get("/audits/1/samples?after=nonsense").status() == 400
   })
 }
@@ -391,7 +391,7 @@ test "a page has at most 100 samples" {
       from sample, generate_series(2, 201) later
       """)
       is none
-    expect pages_of_runs(ann, "", () => {}) == [range_down(201, 102), range_down(101, 2), [1]]
+    expect pages_of_runs(ann, "") == [range_down(201, 102), range_down(101, 2), [1]]
     expect ann.get("/audits/1/samples?limit=101").status() == 400
   })
 }
@@ -456,10 +456,10 @@ test "a new sample is open unless it's empty, and its audit counts the open ones
     expect counts_in(ann.get("/audits"), "items.0.") == (3, 0)
     expect counts_in(ann.post("/audits/1/stop", "")) == (3, 0)
 
-    expect pages_of_runs(ann, "outcome=open&limit=2&", () => {}) == [[4, 3], [2]]
-    expect pages_of_runs(ann, "outcome=passed&", () => {}) == [[1]]
-    expect pages_of_runs(ann, "outcome=failed&", () => {}) == [[]]
-    expect pages_of_runs(ann, "outcome=&", () => {}) == [[4, 3, 2, 1]]
+    expect pages_of_runs(ann, "outcome=open&limit=2") == [[4, 3], [2]]
+    expect pages_of_runs(ann, "outcome=passed") == [[1]]
+    expect pages_of_runs(ann, "outcome=failed") == [[]]
+    expect pages_of_runs(ann, "outcome=") == [[4, 3, 2, 1]]
     expect ann.get("/audits/1/samples?outcome=bad").status() == 400
   })
 }
@@ -509,8 +509,8 @@ test "a sample goes from open to failed to passed, as its checklist comes back" 
     expect counts_in(ann.get("/audits/1")) == (0, 1)
     expect counts_in(ann.get("/audits"), "items.0.") == (0, 1)
     expect tally_in(ann.get("/audits/1/samples"), "items.0.") == (3, 1, "failed")
-    expect pages_of_runs(ann, "outcome=failed&", () => {}) == [[1]]
-    expect pages_of_runs(ann, "outcome=open&", () => {}) == [[]]
+    expect pages_of_runs(ann, "outcome=failed") == [[1]]
+    expect pages_of_runs(ann, "outcome=open") == [[]]
 
     sheet = bo.get("{run_1}/checklist.csv").body
     expect csv.rows(sheet, ',')[1..] == [

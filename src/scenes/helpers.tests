@@ -1,6 +1,6 @@
 // What the scenes in this folder share. Each of them runs the real server beside a new database, on
 // a simulated network and clock.
-import json { Json }
+import json { Json, RawJson }
 import sql
 import time
 import server/db
@@ -135,36 +135,38 @@ pub fn standing_of(auditor: TestClient, id: Int) -> Text {
 
 // ## Lists
 
-pub data Listed is Json { audit_id: Int, run: Int }
+data ListPage is Json { items: List<RawJson>, next: Text? }
 
-pub data Listing is Json { items: List<Listed>, next: Text? }
-
-// Returns the runs on each page of audit 1's samples.
-pub fn pages_of_runs(auditor: TestClient, limit: Str, between_pages: fn()) -> List<List<Int>> {
-  var pages = List<List<Int>>(), after = ""
+// Returns the items on each page of a list, and calls `between` before each page after the first.
+pub fn pages_of(caller: TestClient, path: Str, query: Str, between: fn()) -> List<List<RawJson>> {
+  var pages = List<List<RawJson>>(), after = ""
   loop {
-    page = json.decode<Listing>(auditor.get("/audits/1/samples?{limit}after={after}").body)
-    expect page.items.all(item => item.audit_id == 1)
-    pages.push(page.items.map(item => item.run))
+    page = json.decode_strict<ListPage>(caller.get("{path}?{query}&after={after}").body)
+    pages.push(page.items)
     after = page.next else return pages
-    between_pages()
+    between()
   }
 }
-
-pub data ListedLog is Json { id: Int }
-
-pub data LogListing is Json { items: List<ListedLog>, next: Text? }
 
 // Returns the ids on each page of logs.
 pub fn pages_of_logs(caller: TestClient, query: Str) -> List<List<Int>> {
-  var pages = List<List<Int>>(), after = ""
-  loop {
-    page = json.decode<LogListing>(caller.get("/logs?{query}&after={after}").body)
-    pages.push(page.items.map(item => item.id))
-    after = page.next else return pages
-  }
+  pages_of(caller, "/logs", query, () => {}).map(page => page.map(log => int_in(log, "id")))
 }
 
+// Returns the runs on each page of audit 1's samples.
+pub fn pages_of_runs(auditor: TestClient, query: Str) -> List<List<Int>> {
+  runs_in(pages_of(auditor, "/audits/1/samples", query, () => {}))
+}
+
+// Returns the runs on these pages of samples, which all have to be audit 1's.
+pub fn runs_in(pages: [List<RawJson>]) -> List<List<Int>> {
+  expect pages.all(page => page.all(sample => int_in(sample, "audit_id") == 1))
+  pages.map(page => page.map(sample => int_in(sample, "run")))
+}
+
+fn int_in(item: RawJson, field: Str) -> Int { json.parse(item.text()).at(field).int() }
+
+// A finding, with every field that its list shows.
 pub data Found is Json {
   position: Int,
   intact: Bool,
@@ -175,17 +177,10 @@ pub data Found is Json {
   account_name: Text,
 }
 
-pub data FoundPage is Json { items: List<Found>, next: Text? }
-
 // Returns all of a run's findings, which it reads four at a time.
 pub fn findings_in(auditor: TestClient, sample: Str = run_1) -> List<Found> {
-  var all = List<Found>(), after = ""
-  loop {
-    page =
-      json.decode_strict<FoundPage>(auditor.get("{sample}/findings?limit=4&after={after}").body)
-    all.extend(page.items)
-    after = page.next else return all
-  }
+  pages = pages_of(auditor, "{sample}/findings", "limit=4", () => {})
+  pages.flat_map(page => page.map(item => json.decode_strict<Found>(item.text())))
 }
 
 pub fn history_in(auditor: TestClient, sample: Str = run_1) -> List<Text> {
