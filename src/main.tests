@@ -16,9 +16,10 @@ import ./detection { Confidence }
 import ./sampling
 import ./scenes/helpers {
   Found, Plan, add_account, add_log, admin, audit_daily, checklist_heading, confirm, counts_in,
-  findings_in, history_in, is_refused, is_refused_for, moment_at, pages_of, pages_of_logs,
-  pages_of_runs, runs_in, refusal, register, report_size, result_of, run_1, set_up_log,
-  set_up_sample, standing_of, standings, tally_in, upload, upload_file, wait_for_runs, with_token,
+  draw_first_sample, findings_in, history_in, is_refused, is_refused_for, moment_at, pages_of,
+  pages_of_logs, pages_of_runs, runs_in, refusal, register, report_size, result_of, run_1,
+  set_up_log, set_up_sample, standing_of, standings, tally_in, upload, upload_file, wait_for_runs,
+  with_token,
 }
 
 with scenarios
@@ -842,7 +843,7 @@ test "another auditor confirms a sample with its seed and log size, after the lo
     expect confirm(bo, "2027-Q1", 1000).json_at("confirmed") == "true"
     expect confirm(bo, "2027-Q2", 1000).json_at("confirmed") == "false"
     expect confirm(bo, "2027-Q1", 1001).json_at("confirmed") == "false"
-    expect confirm(bo, "2027-Q1", 1000, run: 2).status() == 404
+    expect confirm(bo, "2027-Q1", 1000, "/audits/1/samples/2").status() == 404
     expect confirm(kim, "2027-Q1", 1000).status() == 403
   })
 }
@@ -874,7 +875,10 @@ test "a stored sample that isn't what its seed gives is not confirmed" {
     """
   test_db.run(main, database.Migrations.steps[..first_release], inserts: [old_rows], () => {
     ann = add_account("ann", :auditor)
-    verdicts = [1, 2, 3].map(run => confirm(ann, "2027-Q1", 1000, run).json_at("confirmed"))
+    verdicts = [1, 2, 3].map(run => {
+      confirm(ann, "2027-Q1", 1000, "/audits/1/samples/{run}").json_at("confirmed")
+    })
+
     expect verdicts == ["true", "false", "false"]
   })
 }
@@ -1103,8 +1107,7 @@ fn expect_samples(auditor: TestClient, id: Int, plan: Plan, log_sizes: [Int]) {
 
     rows = positions.map(position => "{position},,,\r\n").join("")
     expect auditor.get("{path}/checklist.csv").body == "{checklist_heading}{rows}"
-    given = json.object().put("seed", plan.seed).put("log_size", log_size).finish()
-    expect auditor.post("{path}/confirm", given).json_at("confirmed") == "true"
+    expect confirm(auditor, plan.seed, log_size, path).json_at("confirmed") == "true"
   }
 }
 
@@ -1121,8 +1124,7 @@ fn compare_with_model(actions: [Action]) {
       match action {
         :grow(log, entries) => {
           log_sizes[log] += entries
-          body = json.object().put("size", log_sizes[log]).finish()
-          expect kim.put("/logs/{log + 1}/size", body).status() == 200
+          expect report_size(kim, log_sizes[log], log_id: log + 1).status() == 200
         }
         :pass_ten_minutes => {
           move_clock(10m)
@@ -1418,8 +1420,7 @@ fn compare_standings_with_model(events: [Event]) {
       match event {
         :grow(log) => {
           log_sizes[log] += 1
-          body = json.object().put("size", log_sizes[log]).finish()
-          expect kim.put("/logs/{log + 1}/size", body).status() == 200
+          expect report_size(kim, log_sizes[log], log_id: log + 1).status() == 200
         }
         :pass_ten_minutes => {
           move_clock(10m)
@@ -1498,7 +1499,7 @@ test "whatever fails, an audit is registered once and its run stores one sample"
     })
 
     id = register(ann, Plan { period_seconds: 86_400 }).int_at("id")
-    expect becomes_true(5m, () => ann.get("/audits/{id}").int_at("runs") == 1)
+    wait_for_runs(ann, 1, within: 5m, audit_id: id)
     wait(30s)  // Any try that was cut short has lost its lease by now.
     expect stored_runs() == [["{id}", "1", "\{14,359,417,469,677\}"]]
   })
@@ -1995,16 +1996,14 @@ fn set_up_keeper(name: Str) -> Customer {
   log_id = add_log(keeper, 1000, "{name} payments").int_at("id")
   _ = add_log(keeper, 1000, "{name} refunds")
   _ = keeper.get("/logs?after={keeper.get("/logs?limit=1").text_at("next")}")
-  _ = keeper.put("/logs/{log_id}/size", `{"size":1000}`)
-  audit_id = register(auditor, Plan { log_id, seed: "the seed for {name}" }).int_at("id")
-  sample = "/audits/{audit_id}/samples/1"
-  expect becomes_true(5s, () => auditor.get(sample).status() == 200)
+  _ = report_size(keeper, 1000, log_id)
+  sample = draw_first_sample(auditor, Plan { log_id, seed: "the seed for {name}" })
   position = auditor.get(sample).int_at("positions.0")
   expect upload(auditor, ["{position},no,,the notes for {name}"], sample).status() == 200
   _ = auditor.get("/logs?standing=passed")
   _ = auditor.get("{sample}/findings")
   _ = auditor.get("{sample}/checklist.csv")
-  _ = auditor.post("{sample}/confirm", `{"seed":"a guess","log_size":1000}`)
+  _ = confirm(auditor, "a guess", 1000, sample)
   Customer {
     people: [keeper],
     staff: [auditor, admin()],

@@ -9,6 +9,9 @@ import server/test_db
 import ../access { Role }
 import ../main { admin_token }
 
+// The sample that a helper means, unless it's given another.
+pub const run_1: Str = "/audits/1/samples/1"
+
 // ## Accounts, logs and audits
 
 pub fn with_token(name: Str, token: Str) -> TestClient {
@@ -27,8 +30,8 @@ pub fn add_log(keeper: TestClient, size: Int, name: Str = "payments") -> Reply {
   keeper.post("/logs", json.object().put("name", name).put("size", size).finish())
 }
 
-pub fn report_size(keeper: TestClient, size: Int) -> Reply {
-  keeper.put("/logs/1/size", json.object().put("size", size).finish())
+pub fn report_size(keeper: TestClient, size: Int, log_id: Int = 1) -> Reply {
+  keeper.put("/logs/{log_id}/size", json.object().put("size", size).finish())
 }
 
 // An audit's body, with no ranges, so that a test can send a bad one.
@@ -45,21 +48,26 @@ pub fn register(auditor: TestClient, plan: Plan = Plan {}) -> Reply {
   auditor.post("/audits", json.encode(plan))
 }
 
-pub fn wait_for_runs(auditor: TestClient, runs: Int, within: Duration = 5s) {
-  expect becomes_true(within, () => auditor.get("/audits/1").int_at("runs") == runs)
+pub fn wait_for_runs(auditor: TestClient, runs: Int, within: Duration = 5s, audit_id: Int = 1) {
+  expect becomes_true(within, () => auditor.get("/audits/{audit_id}").int_at("runs") == runs)
 }
 
-// Registers a daily audit, and waits for its first run. Returns that sample's path.
-pub fn audit_daily(auditor: TestClient, log_id: Int, sample_size: Int) -> Text {
-  id = register(auditor, Plan { log_id, sample_size, period_seconds: 86_400 }).int_at("id")
+// Registers an audit, and waits for its first run. Returns that sample's path.
+pub fn draw_first_sample(auditor: TestClient, plan: Plan) -> Text {
+  id = register(auditor, plan).int_at("id")
   sample = "/audits/{id}/samples/1"
   expect becomes_true(5s, () => auditor.get(sample).status() == 200)
   sample
 }
 
-pub fn confirm(auditor: TestClient, seed: Str, log_size: Int, run: Int = 1) -> Reply {
+// The same, for an audit that won't run again during a test.
+pub fn audit_daily(auditor: TestClient, log_id: Int, sample_size: Int) -> Text {
+  draw_first_sample(auditor, Plan { log_id, sample_size, period_seconds: 86_400 })
+}
+
+pub fn confirm(auditor: TestClient, seed: Str, log_size: Int, sample: Str = run_1) -> Reply {
   body = json.object().put("seed", seed).put("log_size", log_size).finish()
-  auditor.post("/audits/1/samples/{run}/confirm", body)
+  auditor.post("{sample}/confirm", body)
 }
 
 // ## Setting up
@@ -70,8 +78,6 @@ pub fn set_up_log(size: Int) -> (TestClient, TestClient) {
   expect add_log(kim, size).status() == 201
   (kim, add_account("ann", :auditor))
 }
-
-pub const run_1: Str = "/audits/1/samples/1"
 
 // Returns Kim, Ann and Bo, once audit 1's first run has 14, 359, 417, 469 and 677.
 pub fn set_up_sample() -> (TestClient, TestClient, TestClient) {
