@@ -18,8 +18,8 @@ import ./scenes/helpers {
   Found, Plan, add_account, add_log, admin, audit_daily, checklist_heading, confirm, counts_in,
   draw_first_sample, findings_in, history_in, is_refused, is_refused_for, moment_at, pages_of,
   pages_of_logs, pages_of_runs, runs_in, refusal, register, report_size, result_of, run_1,
-  set_up_log, set_up_sample, standing_of, standings, tally_in, upload, upload_file, wait_for_runs,
-  with_token,
+  set_up_audit, set_up_log, set_up_sample, standing_of, standings, tally_in, upload, upload_file,
+  wait_for_runs, with_token,
 }
 
 with scenarios
@@ -230,9 +230,7 @@ test "every auditor sees an audit, but only its own or staff can stop it" {
 
 test "an audit outlasts its auditor's token, which a repeated request replaces again" {
   with_server(() => {
-    (_, ann) = set_up_log(1000)
-    _ = register(ann, Plan { period_seconds: 60, tampered: 1 })
-    wait_for_runs(ann, 1)
+    (_, ann) = set_up_audit(1000, Plan { period_seconds: 60, tampered: 1 })
 
     retrying = admin().with_header("idempotency-key", "k")
     replies = [1, 2].map(_ => retrying.post("/accounts/3/token", ""))
@@ -264,9 +262,7 @@ test "audits are listed in pages, oldest first, each with its open runs" {
 
 test "each run samples the log at its current size" {
   with_server(() => {
-    (kim, ann) = set_up_log(1000)
-    _ = register(ann)
-    wait_for_runs(ann, 1)
+    (kim, ann) = set_up_audit(1000)
     first = ann.get("/audits/1/samples/1")
     expect first.json_at("positions") == "[14,359,417,469,677]"
     expect first.int_at("size") == 5 and first.json_at("confidence") == "0.410167818"
@@ -289,9 +285,7 @@ test "each run samples the log at its current size" {
 
 test "an empty log has an empty sample, and a short one is checked in full" {
   with_server(() => {
-    (kim, ann) = set_up_log(0)
-    _ = register(ann, Plan { period_seconds: 60, catch_at_least: 3 })
-    wait_for_runs(ann, 1)
+    (kim, ann) = set_up_audit(0, Plan { period_seconds: 60, catch_at_least: 3 })
     empty = ann.get("/audits/1/samples/1")
     expect empty.json_at("positions") == "[]" and empty.json_at("confidence") == "0.000000000"
 
@@ -304,9 +298,7 @@ test "an empty log has an empty sample, and a short one is checked in full" {
 
 test "a stopped audit draws no more, and keeps its samples" {
   with_server(() => {
-    (_, ann) = set_up_log(1000)
-    _ = register(ann, Plan { period_seconds: 60 })
-    wait_for_runs(ann, 1)
+    (_, ann) = set_up_audit(1000, Plan { period_seconds: 60 })
     _ = ann.post("/audits/1/stop", "")
     wait(3m)
     expect ann.get("/audits/1/samples").int_at("items.size") == 1
@@ -383,9 +375,7 @@ test "pages of samples are newest first, with none missed or repeated as more ar
 
 test "a page has at most 100 samples" {
   with_server(() => {
-    (_, ann) = set_up_log(0)
-    _ = register(ann)
-    wait_for_runs(ann, 1)
+    (_, ann) = set_up_audit(0)
     expect refusal("""
       insert into sample
       select 1, later, due_at + later * interval '10m', drawn_at, 0, log_reported_at, 0, positions
@@ -401,11 +391,8 @@ test "a page has at most 100 samples" {
 
 test "a checklist has a row for each position" {
   with_server(() => {
-    (kim, ann) = set_up_log(1000)
-    _ = register(ann)
-    wait_for_runs(ann, 1)
-
-    sheet = add_account("bo", :auditor).get("/audits/1/samples/1/checklist.csv")
+    (kim, ann, bo) = set_up_sample()
+    sheet = bo.get("/audits/1/samples/1/checklist.csv")
     expect sheet.body == "{checklist_heading}14,,,\r\n359,,,\r\n417,,,\r\n469,,,\r\n677,,,\r\n"
     expect sheet.header("content-type") == "text/csv; charset=utf-8"
     expect sheet.header("content-security-policy") == "sandbox; default-src 'none'"
@@ -418,9 +405,7 @@ test "a checklist has a row for each position" {
 
 test "a position that a spreadsheet would round is marked as text" {
   with_server(() => {
-    (_, ann) = set_up_log((1 << 53) - 1)
-    _ = register(ann, Plan { sample_size: 2 })
-    wait_for_runs(ann, 1)
+    (_, ann) = set_up_audit((1 << 53) - 1, Plan { sample_size: 2 })
     rows = ann.get("/audits/1/samples/1/checklist.csv").body.lines()
     expect rows[1..] == [`"'1144616071228658","","",""`, `"'2600656335297315","","",""`]
   })
@@ -834,12 +819,8 @@ test "a keeper can't filter their logs by standing" {
 
 test "another auditor confirms a sample with its seed and log size, after the log has grown" {
   with_server(() => {
-    (kim, ann) = set_up_log(1000)
-    _ = register(ann)
-    wait_for_runs(ann, 1)
+    (kim, _, bo) = set_up_sample()
     _ = report_size(kim, 1001)
-
-    bo = add_account("bo", :auditor)
     expect confirm(bo, "2027-Q1", 1000).json_at("confirmed") == "true"
     expect confirm(bo, "2027-Q2", 1000).json_at("confirmed") == "false"
     expect confirm(bo, "2027-Q1", 1001).json_at("confirmed") == "false"
@@ -1241,9 +1222,7 @@ fn model_tally(history: [Modeled]) -> (Int, Int, Text) {
 
 fn compare_findings_with_model(attempts: [Attempted]) {
   with_server(() => {
-    (_, ann) = set_up_log(3)
-    _ = register(ann)
-    wait_for_runs(ann, 1)
+    (_, ann) = set_up_audit(3)
     move_clock(10m)
     wait_for_runs(ann, 2)
 
@@ -1673,9 +1652,7 @@ test "whatever fails, an upload is recorded whole or not at all, and once" {
 
 test "the database itself keeps samples as they are, and logs from shrinking" {
   with_server(() => {
-    (_, ann) = set_up_log(1000)
-    _ = register(ann)
-    wait_for_runs(ann, 1)
+    (_, ann) = set_up_audit(1000)
     expect refusal("update sample set positions = array[1, 2, 3, 4, 5]") == "sample_is_final"
     expect refusal("delete from sample") == "sample_is_kept"
     expect refusal("truncate sample") is not none
@@ -1758,9 +1735,8 @@ test "no way of swapping rows changes a log, a plan or a sample that an auditor 
 
 test "the database itself keeps an audit's plan as it is" {
   with_server(() => {
-    (kim, ann) = set_up_log(1000)
-    _ = (add_log(kim, 1000, "refunds"), register(ann))
-    wait_for_runs(ann, 1)
+    (kim, ann) = set_up_audit(1000)
+    _ = add_log(kim, 1000, "refunds")
     expect refusal("update audit set log_id = 2") == "plan_is_final"
     expect refusal("update audit set auditor_id = 1") == "plan_is_final"
     expect refusal("update audit set seed = '2027-Q2'") == "plan_is_final"
@@ -1811,9 +1787,7 @@ fn refusal_of_sample(log_size: Int, positions: Str, confidence: Confidence = 0.5
 
 test "the database itself refuses a sample that breaks the spec's rules" {
   with_server(() => {
-    (_, ann) = set_up_log(1000)
-    _ = register(ann, Plan { sample_size: 3 })
-    wait_for_runs(ann, 1)
+    (_, ann) = set_up_audit(1000, Plan { sample_size: 3 })
     for positions in [`{1,1,2}`, `{1,2,1}`, `{2,1,3}`, `{1,2,null}`, `{{1},{2},{3}}`] {
       expect refusal_of_sample(1000, positions) == "positions_rise"
     }
@@ -1834,9 +1808,7 @@ test "the database itself refuses a sample that breaks the spec's rules" {
 
 test "the database itself refuses a confidence that the audit's numbers rule out" {
   with_server(() => {
-    (_, ann) = set_up_log(1000)
-    _ = register(ann, Plan { sample_size: 3, tampered: 10, catch_at_least: 2 })
-    wait_for_runs(ann, 1)
+    (_, ann) = set_up_audit(1000, Plan { sample_size: 3, tampered: 10, catch_at_least: 2 })
     expect refusal_of_sample(12, `{0,1,2}`, -0.1) == "sample_confidence_check"
     expect refusal_of_sample(12, `{0,1,2}`, 1.1) == "sample_confidence_check"
 

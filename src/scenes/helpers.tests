@@ -72,18 +72,24 @@ pub fn confirm(auditor: TestClient, seed: Str, log_size: Int, sample: Str = run_
 
 // ## Setting up
 
-// Returns the keeper of log 1, and an auditor.
+// Returns Kim, who keeps log 1, and Ann, an auditor. Their accounts are 2 and 3.
 pub fn set_up_log(size: Int) -> (TestClient, TestClient) {
   kim = add_account("kim", :keeper)
   expect add_log(kim, size).status() == 201
   (kim, add_account("ann", :auditor))
 }
 
-// Returns Kim, Ann and Bo, once audit 1's first run has 14, 359, 417, 469 and 677.
-pub fn set_up_sample() -> (TestClient, TestClient, TestClient) {
-  (kim, ann) = set_up_log(1000)
-  _ = register(ann)
+// Returns Kim and Ann, once Ann's audit 1 has drawn its first sample.
+pub fn set_up_audit(log_size: Int, plan: Plan = Plan {}) -> (TestClient, TestClient) {
+  (kim, ann) = set_up_log(log_size)
+  _ = register(ann, plan)
   wait_for_runs(ann, 1)
+  (kim, ann)
+}
+
+// Returns Kim, Ann and Bo, another auditor, once `run_1` has 14, 359, 417, 469 and 677.
+pub fn set_up_sample() -> (TestClient, TestClient, TestClient) {
+  (kim, ann) = set_up_audit(1000)
   (kim, ann, add_account("bo", :auditor))
 }
 
