@@ -30,10 +30,37 @@ pub const admin_token: Str = "the admin's token for tests"
 with Keys, KeyChecks =
   FakeKeys.with_keys([("DATABASE_URL", "".bytes), ("ADMIN_TOKEN", admin_token.bytes)])
 
+fn with_server(scene: fn()) { test_db.run(main, database.Migrations.steps, scene) }
+
+// ## Earlier releases
+
 // How many migrations the first release had.
 const first_release = 10
 
-fn with_server(scene: fn()) { test_db.run(main, database.Migrations.steps, scene) }
+// How many there were while any notes could clear a no, and each upload counted its whole run.
+const recounting_release = 28
+
+// Runs a scene on the database of a release that had this many migrations. Kim keeps log 1, which
+// has 1,000 entries, and the admin has stopped audit 1. `rows` adds whatever else it had stored.
+fn with_old_database(release: Int, rows: Sql, scene: fn()) {
+  audit: Sql = """
+    insert into account (name, role) values ('kim', 'keeper');
+    insert into log values (1, 2, 'payments', 1000, now());
+    insert into audit values (1, 1, 1, '2027-Q1', 5, 600, 100, 1, 0, null)
+    """
+  count_runs: Sql = "update audit set runs = (select count(*) from sample)"
+  test_db.run(main, database.Migrations.steps[..release], inserts: [audit, rows, count_runs], scene)
+}
+
+// Here audit 1 has an empty run, and then one with 14, 359, 417, 469 and 677.
+fn with_old_samples(scene: fn()) {
+  old_rows: Sql = """
+    insert into sample values
+      (1, 1, now(), now(), 0, now(), 0, array[]::bigint[]),
+      (1, 2, now() + '10m', now(), 1000, now(), 0.410167818, array[14, 359, 417, 469, 677])
+    """
+  with_old_database(first_release, old_rows, scene)
+}
 
 // ## Accounts
 
@@ -104,7 +131,7 @@ test "the admin's token isn't said to be replaced, since it would go on working"
 
 test "a token that an earlier release stored for the admin no longer works" {
   old_token: Sql = "update account set token_hash = sha256('an old token') where id = 1"
-  test_db.run(main, database.Migrations.steps[..first_release], inserts: [old_token], () => {
+  with_old_database(first_release, old_token, () => {
     expect with_token("thief", "an old token").get("/audits").status() == 401
     expect admin().get("/audits").status() == 200
   })
@@ -450,20 +477,6 @@ test "a new sample is open unless it's empty, and its audit counts the open ones
   })
 }
 
-// Runs a scene on the first release's database. Its audit 1 has an empty run, and then the usual
-// one.
-fn with_old_samples(scene: fn()) {
-  old_rows: Sql = """
-    insert into account (name, role) values ('kim', 'keeper');
-    insert into log values (1, 2, 'payments', 1000, now());
-    insert into audit values (1, 1, 1, '2027-Q1', 5, 600, 100, 1, 2, null);
-    insert into sample values
-      (1, 1, now(), now(), 0, now(), 0, array[]::bigint[]),
-      (1, 2, now() + '10m', now(), 1000, now(), 0.410167818, array[14, 359, 417, 469, 677])
-    """
-  test_db.run(main, database.Migrations.steps[..first_release], inserts: [old_rows], scene)
-}
-
 test "samples that an earlier release stored have outcomes" {
   with_old_samples(() => {
     expect tally_in(admin().get("/audits/1/samples/1")) == (0, 0, "passed")
@@ -705,21 +718,15 @@ test "samples that an earlier release stored take findings" {
   })
 }
 
-// How many migrations there were while any notes could clear a no, and each upload counted its run.
-const recounting_release = 28
-
 test "findings that an earlier release stored stand, and new ones are counted on from them" {
   old_rows: Sql = """
-    insert into account (name, role) values ('kim', 'keeper');
-    insert into log values (1, 2, 'payments', 3, now());
-    insert into audit values (1, 1, 1, '2027-Q1', 5, 600, 100, 1, 1, null);
     insert into sample values (1, 1, now(), now(), 3, now(), 1, array[0, 1, 2]);
     insert into finding values
       (1, 1, 1, 0, false, '', '', now(), 1, 'admin'),
       (1, 1, 2, 0, true, '', 'looks fine', now(), 9, 'bo'),
       (1, 1, 3, 1, false, '', 'cleared: not yet', now(), 1, 'admin')
     """
-  test_db.run(main, database.Migrations.steps[..recounting_release], inserts: [old_rows], () => {
+  with_old_database(recounting_release, old_rows, () => {
     ann = add_account("ann", :auditor)
     expect result_of(upload_file(ann, ann.get("{run_1}/checklist.csv").body)) == (0, 2, 1, "failed")
     expect is_refused(upload(admin(), ["1,yes,,cleared: wrong key"]), 409, row: 2)
@@ -846,15 +853,12 @@ test "a stored sample that isn't what its seed gives is not confirmed" {
   // refuse that now, so they're stored before the migration that added the rule.
   expect sampling.draw("2027-Q1", 1000, 4) == [14, 417, 469, 677]
   old_rows: Sql = """
-    insert into account (name, role) values ('kim', 'keeper');
-    insert into log values (1, 2, 'payments', 1000, now());
-    insert into audit values (1, 1, 1, '2027-Q1', 5, 600, 100, 1, 3, null);
     insert into sample values
       (1, 1, now(), now(), 1000, now(), 0.5, array[14, 359, 417, 469, 677]),
       (1, 2, now() + '10m', now(), 1000, now(), 0.5, array[14, 417, 469, 677]),
       (1, 3, now() + '20m', now(), 1000, now(), 0.5, array[14, 359, 418, 469, 677])
     """
-  test_db.run(main, database.Migrations.steps[..first_release], inserts: [old_rows], () => {
+  with_old_database(first_release, old_rows, () => {
     ann = add_account("ann", :auditor)
     verdicts = [1, 2, 3].map(run => {
       confirm(ann, "2027-Q1", 1000, "/audits/1/samples/{run}").json_at("confirmed")
