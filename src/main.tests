@@ -23,26 +23,36 @@ import ./scenes/helpers {
 }
 
 with scenarios
+with Keys, KeyChecks = server_keys()
 
 pub const admin_token: Str = "the admin's token for tests"
 
 // The test database accepts any client, so its password is empty.
-with Keys, KeyChecks =
+pub fn server_keys() -> FakeKeys {
   FakeKeys.with_keys([("DATABASE_URL", "".bytes), ("ADMIN_TOKEN", admin_token.bytes)])
+}
 
-fn with_server(scene: fn()) { test_db.run(main, database.Migrations.steps, scene) }
+pub fn with_server(scene: fn()) { test_db.run(main, database.Migrations.steps, scene) }
+
+test "the server doesn't start with an admin's token that's empty or could be guessed" {
+  Keys.put("ADMIN_TOKEN", each("", "only 15 letters").bytes)
+  test_db.run(main, database.Migrations.steps, autostart: false, () => {
+    ended = run_command("")
+    expect ended.exit_code == 2 and ended.stderr.contains("ADMIN_TOKEN")
+  })
+}
 
 // ## Earlier releases
 
 // How many migrations the first release had.
-const first_release = 10
+pub const first_release = 10
 
 // How many there were while any notes could clear a no, and each upload counted its whole run.
 const recounting_release = 28
 
 // Runs a scene on the database of a release that had this many migrations. Kim keeps log 1, which
 // has 1,000 entries, and the admin has stopped audit 1. `rows` adds whatever else it had stored.
-fn with_old_database(release: Int, rows: Sql, scene: fn()) {
+pub fn with_old_database(release: Int, rows: Sql, scene: fn()) {
   audit: Sql = """
     insert into account (name, role) values ('kim', 'keeper');
     insert into log values (1, 2, 'payments', 1000, now());
@@ -53,7 +63,7 @@ fn with_old_database(release: Int, rows: Sql, scene: fn()) {
 }
 
 // Here audit 1 has an empty run, and then one with 14, 359, 417, 469 and 677.
-fn with_old_samples(scene: fn()) {
+pub fn with_old_samples(scene: fn()) {
   old_rows: Sql = """
     insert into sample values
       (1, 1, now(), now(), 0, now(), 0, array[]::bigint[]),
@@ -62,226 +72,11 @@ fn with_old_samples(scene: fn()) {
   with_old_database(first_release, old_rows, scene)
 }
 
-// ## Accounts
-
-test "only staff hand out tokens, and a new token ends the last one" {
-  with_server(() => {
-    kim = add_account("kim", :keeper)
-    expect add_log(kim, 0).status() == 201 and add_log(anonymous(), 0).status() == 401
-    expect kim.post("/accounts/2/token", "").status() == 403
-    expect admin().post("/accounts/2/token", "").status() == 201
-    expect add_log(kim, 0, "other").status() == 401
-  })
-}
-
-// Replaces the token of account 2, which is the caller's, while their request is still arriving.
-// Returns the reply to that request, and a client with the new token.
-fn call_as_token_ends(caller: TestClient, method: Str, path: Str) -> (Reply, TestClient) {
-  (late, replaced) = tasks.all(
-    () => caller.with_slow_body(1s).call(method, path, "\{\}"),
-    () => {
-      wait(200ms)
-      admin().post("/accounts/2/token", "")
-    },
-  )
-
-  (late, with_token("owner", replaced.text_at("token")))
-}
-
-test "a token that's replaced while its request is arriving can't get itself a new one" {
-  with_server(() => {
-    (late, owner) = call_as_token_ends(add_account("sam", :staff), "POST", "/accounts/2/token")
-    expect late.status() == 401 and owner.get("/audits").status() == 200
-  })
-}
-
-test "a token can't outlast its replacement by racing it" {
-  admins_turn = each(0..3)
-  with_server(() => {
-    thief = add_account("sam", :staff)
-    replies = tasks.map_index(3, turn => {
-      caller = if turn == admins_turn { admin() } else { thief }
-      caller.post("/accounts/2/token", "")
-    })
-
-    expect with_token("owner", replies[admins_turn].text_at("token")).get("/audits").status() == 200
-  })
-}
-
-// This finds each route by itself. Staff are never refused for their role, which would come first.
-test "every route refuses a token that was replaced while its request was arriving" {
-  with_server(() => {
-    var sam = add_account("sam", :staff), not_refused = List<Text>()
-    for (method, pattern) in served_routes() {
-      (late, owner) = call_as_token_ends(sam, method, fill_in_path(pattern, ["1"])[0])
-      if late.status() != 401 { not_refused.push("{method} {pattern}") }
-      sam = owner
-    }
-
-    expect not_refused == ["GET /healthz"]
-  })
-}
-
-test "the admin's token isn't said to be replaced, since it would go on working" {
-  with_server(() => {
-    expect admin().post("/accounts/1/token", "").status() == 409
-    expect admin().get("/audits").status() == 200
-  })
-}
-
 test "a token that an earlier release stored for the admin no longer works" {
   old_token: Sql = "update account set token_hash = sha256('an old token') where id = 1"
   with_old_database(first_release, old_token, () => {
     expect with_token("thief", "an old token").get("/audits").status() == 401
     expect admin().get("/audits").status() == 200
-  })
-}
-
-test "the server doesn't start with an admin's token that's empty or could be guessed" {
-  Keys.put("ADMIN_TOKEN", each("", "only 15 letters").bytes)
-  test_db.run(main, database.Migrations.steps, autostart: false, () => {
-    ended = run_command("")
-    expect ended.exit_code == 2 and ended.stderr.contains("ADMIN_TOKEN")
-  })
-}
-
-type AccountIndex = Int where 0 <= it < 4
-type Replacements = List<(AccountIndex, AccountIndex)> where it.size <= 6
-
-// In each step, one account asks for a new token for another, or for itself.
-test "an account's only working token is the last that it was given" (steps: Replacements) {
-  with_server(() => {
-    var current = [admin()] + Role.all.map(role => add_account(role.name, role))
-    var ended = List<TestClient>()
-    for (asker, account) in steps {
-      reply = current[asker].post("/accounts/{account + 1}/token", "")
-      if reply.status() == 201 {
-        given = with_token("account {account + 1}", reply.text_at("token"))
-        ended.push(replace(edit current[account], given))
-      }
-
-      for client in current { expect client.get("/logs").status() == 200 }
-      for client in ended { expect client.get("/logs").status() == 401 }
-    }
-  })
-}
-
-// ## Logs
-
-test "a log needs a size in range, and a name that its keeper hasn't used" {
-  with_server(() => {
-    kim = add_account("kim", :keeper)
-    expect add_log(kim, -1).status() == 400 and add_log(kim, 1 << 53).status() == 400
-    expect add_log(kim, (1 << 53) - 1).int_at("size") == (1 << 53) - 1
-    expect add_log(kim, 5).status() == 409
-    expect add_log(add_account("lee", :keeper), 5).status() == 201
-  })
-}
-
-test "auditors see every log, and only a log's keeper reports its size" {
-  with_server(() => {
-    (kim, lee) = (add_account("kim", :keeper), add_account("lee", :keeper))
-    ann = add_account("ann", :auditor)
-    _ = add_log(kim, 10)
-    expect ann.get("/logs").int_at("items.size") == 1 and kim.get("/logs").int_at("items.size") == 1
-    expect lee.get("/logs").int_at("items.size") == 0 and lee.get("/logs/1").status() == 404
-
-    for other in [lee, ann, admin()] { expect report_size(other, 20).status() == 404 }
-    expect report_size(kim, 15).status() == 200
-    expect ann.get("/logs/1").int_at("size") == 15
-  })
-}
-
-test "a log never shrinks, even if its reports race" {
-  with_server(() => {
-    kim = add_account("kim", :keeper)
-    _ = add_log(kim, 10)
-    expect report_size(kim, 9).status() == 409 and report_size(kim, 10).status() == 200
-
-    sizes = [30, 50, 20, 40]
-    statuses = tasks.map_index(4, i => report_size(kim, sizes[i]).status())
-    expect statuses[1] == 200 and statuses.all(status => status is 200 | 409)
-    expect kim.get("/logs/1").int_at("size") == 50
-  })
-}
-
-// ## Audits
-
-test "an audit is refused unless its plan is in range and its log exists" {
-  with_server(() => {
-    (_, ann) = set_up_log(1000)
-    for plan in [
-      Plan { seed: "" },
-      Plan { seed: "a\u{0}b" },
-      Plan { sample_size: 0 },
-      Plan { sample_size: 100_001 },
-      Plan { period_seconds: 59 },
-      Plan { period_seconds: Int.max_value() },
-      Plan { tampered: 0 },
-      Plan { catch_at_least: 0 },
-      Plan { catch_at_least: 6 },
-      Plan { tampered: 2, catch_at_least: 3 },
-    ] {
-      expect register(ann, plan).status() == 400
-    }
-
-    expect register(ann, Plan { log_id: 2 }).status() == 404
-    expect ann.get("/audits").int_at("items.size") == 0
-    expect register(ann).int_at("catch_at_least") == 1
-  })
-}
-
-test "a keeper can't reach an audit, and an auditor can't keep a log" {
-  with_server(() => {
-    (kim, ann) = set_up_log(1000)
-    expect register(ann).status() == 201 and register(kim).status() == 403
-    for path in ["/audits", "/audits/1"] { expect kim.get(path).status() == 403 }
-    expect kim.post("/audits/1/stop", "").status() == 403
-    expect add_log(ann, 5).status() == 403 and add_log(admin(), 5).status() == 403
-  })
-}
-
-test "every auditor sees an audit, but only its own or staff can stop it" {
-  with_server(() => {
-    (_, ann) = set_up_log(1000)
-    bo = add_account("bo", :auditor)
-    _ = (register(ann), register(ann))
-    expect bo.get("/audits/1").text_at("seed") == "2027-Q1"
-    expect bo.post("/audits/1/stop", "").status() == 403
-    expect bo.post("/audits/3/stop", "").status() == 404
-    expect ann.get("/audits/1").json_at("next_run_at") != "null"
-    expect ann.post("/audits/1/stop", "").json_at("next_run_at") == "null"
-    expect admin().post("/audits/2/stop", "").json_at("next_run_at") == "null"
-  })
-}
-
-test "an audit outlasts its auditor's token, which a repeated request replaces again" {
-  with_server(() => {
-    (_, ann) = set_up_audit(1000, Plan { period_seconds: 60, tampered: 1 })
-
-    retrying = admin().with_header("idempotency-key", "k")
-    replies = [1, 2].map(_ => retrying.post("/accounts/3/token", ""))
-    expect replies.map(reply => reply.status()) == [201, 201]
-    clients = replies.map(reply => with_token("ann", reply.text_at("token")))
-    expect clients.map(client => client.get("/audits/1").status()) == [401, 200]
-
-    wait_for_runs(clients[1], 2, within: 65s)
-    expect clients[1].post("/audits/1/stop", "").json_at("next_run_at") == "null"
-  })
-}
-
-test "audits are listed in pages, oldest first, each with its open runs" {
-  with_server(() => {
-    (_, ann) = set_up_log(1000)
-    for _ in 0..3 { _ = audit_daily(ann, log_id: 1, sample_size: 5) }
-
-    first = ann.get("/audits?limit=2")
-    last = ann.get("/audits?limit=2&after={first.text_at("next")}")
-    expect first.int_at("items.size") == 2 and last.int_at("items.size") == 1
-    expect not last.contains(`"next":`)
-    for (page, at, id) in [(first, 0, 1), (first, 1, 2), (last, 0, 3)] {
-      expect page.int_at("items.{at}.id") == id and page.int_at("items.{at}.open_runs") == 1
-    }
   })
 }
 
