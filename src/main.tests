@@ -45,14 +45,14 @@ test "the server doesn't start with an admin's token that's empty or could be gu
 // ## Earlier releases
 
 // How many migrations the first release had.
-pub const first_release = 10
+const first_release = 10
 
 // How many there were while any notes could clear a no, and each upload counted its whole run.
 const recounting_release = 28
 
 // Runs a scene on the database of a release that had this many migrations. Kim keeps log 1, which
 // has 1,000 entries, and the admin has stopped audit 1. `rows` adds whatever else it had stored.
-pub fn with_old_database(release: Int, rows: Sql, scene: fn()) {
+fn with_old_database(release: Int, rows: Sql, scene: fn()) {
   audit: Sql = """
     insert into account (name, role) values ('kim', 'keeper');
     insert into log values (1, 2, 'payments', 1000, now());
@@ -80,42 +80,62 @@ test "a token that an earlier release stored for the admin no longer works" {
   })
 }
 
-// ## Lists
-
-fn range_down(from: Int, to: Int) -> List<Int> { List.filled_by(from - to + 1, i => from - i) }
-
-test "pages of samples are newest first, with none missed or repeated as more are drawn" {
-  with_server(() => {
-    (_, ann) = set_up_log(1000)
-    _ = (register(ann), register(ann))
-    wait_for_runs(ann, 1)
-    for runs in 2..=11 {
-      move_clock(10m)
-      wait_for_runs(ann, runs)
-    }
-
-    pages = pages_of(ann, "/audits/1/samples", "limit=4", () => {
-      move_clock(10m)
-      wait(2s)
-    })
-
-    expect runs_in(pages) == [[11, 10, 9, 8], [7, 6, 5, 4], [3, 2, 1]]
-    expect pages_of_runs(ann, "limit=13") == [range_down(13, 1)]
-    expect ann.get("/audits/1/samples?after=nonsense").status() == 400
+test "samples that an earlier release stored have outcomes" {
+  with_old_samples(() => {
+    expect tally_in(admin().get("/audits/1/samples/1")) == (0, 0, "passed")
+    expect tally_in(admin().get("/audits/1/samples/2")) == (0, 0, "open")
+    expect counts_in(admin().get("/audits/1")) == (1, 0)
   })
 }
 
-test "a page has at most 100 samples" {
-  with_server(() => {
-    (_, ann) = set_up_audit(0)
-    expect refusal("""
-      insert into sample
-      select 1, later, due_at + later * interval '10m', drawn_at, 0, log_reported_at, 0, positions
-      from sample, generate_series(2, 201) later
-      """)
-      is none
-    expect pages_of_runs(ann, "") == [range_down(201, 102), range_down(101, 2), [1]]
-    expect ann.get("/audits/1/samples?limit=101").status() == 400
+test "samples that an earlier release stored take findings" {
+  with_old_samples(() => {
+    expect result_of(upload(admin(), [])) == (0, 0, 0, "passed")
+    expect is_refused(upload(admin(), ["0,no,,"]), 400, row: 2)
+    expect result_of(upload(admin(), ["14,no,,"], "/audits/1/samples/2")) == (1, 1, 1, "failed")
+  })
+}
+
+test "findings that an earlier release stored stand, and new ones are counted on from them" {
+  old_rows: Sql = """
+    insert into sample values (1, 1, now(), now(), 3, now(), 1, array[0, 1, 2]);
+    insert into finding values
+      (1, 1, 1, 0, false, '', '', now(), 1, 'admin'),
+      (1, 1, 2, 0, true, '', 'looks fine', now(), 9, 'bo'),
+      (1, 1, 3, 1, false, '', 'cleared: not yet', now(), 1, 'admin')
+    """
+  with_old_database(recounting_release, old_rows, () => {
+    ann = add_account("ann", :auditor)
+    expect result_of(upload_file(ann, ann.get("{run_1}/checklist.csv").body)) == (0, 2, 1, "failed")
+    expect is_refused(upload(admin(), ["1,yes,,cleared: wrong key"]), 409, row: 2)
+    expect is_refused(upload(ann, ["1,yes,,cleared: not yet"]), 409, row: 2)
+    expect result_of(upload(ann, ["1,yes,,cleared: wrong key", "2,yes,,"])) == (2, 3, 0, "passed")
+  })
+}
+
+test "samples that an earlier release stored count toward their log's standing" {
+  with_old_samples(() => {
+    expect standing_of(admin(), 1) == "open 0" and pages_of_logs(admin(), "standing=open") == [[1]]
+  })
+}
+
+test "a stored sample that isn't what its seed gives is not confirmed" {
+  // The second is the seed's sample of four, where the audit asks for five. The database would
+  // refuse that now, so they're stored before the migration that added the rule.
+  expect sampling.draw("2027-Q1", 1000, 4) == [14, 417, 469, 677]
+  old_rows: Sql = """
+    insert into sample values
+      (1, 1, now(), now(), 1000, now(), 0.5, array[14, 359, 417, 469, 677]),
+      (1, 2, now() + '10m', now(), 1000, now(), 0.5, array[14, 417, 469, 677]),
+      (1, 3, now() + '20m', now(), 1000, now(), 0.5, array[14, 359, 418, 469, 677])
+    """
+  with_old_database(first_release, old_rows, () => {
+    ann = add_account("ann", :auditor)
+    verdicts = [1, 2, 3].map(run => {
+      confirm(ann, "2027-Q1", 1000, "/audits/1/samples/{run}").json_at("confirmed")
+    })
+
+    expect verdicts == ["true", "false", "false"]
   })
 }
 
@@ -149,44 +169,6 @@ test "a position of 11 digits has no mark, and one of 12 has" {
     sample = audit_daily(ann, log_id: 1, sample_size: 2)
     rows = ann.get("{sample}/checklist.csv").body.lines()
     expect rows[1..] == ["26692601382,,,", `"'153188190039","","",""`]
-  })
-}
-
-// ## Outcomes
-
-test "a new sample is open unless it's empty, and its audit counts the open ones" {
-  with_server(() => {
-    (kim, ann) = set_up_log(0)
-    expect counts_in(register(ann)) == (0, 0)
-    wait_for_runs(ann, 1)
-    expect tally_in(ann.get("/audits/1/samples/1")) == (0, 0, "passed")
-    expect counts_in(ann.get("/audits/1")) == (0, 0)
-
-    _ = (report_size(kim, 1000), register(ann))
-    for runs in 2..=4 {
-      move_clock(10m)
-      wait_for_runs(ann, runs)
-    }
-
-    expect tally_in(ann.get("/audits/1/samples/2")) == (0, 0, "open")
-    expect tally_in(ann.get("/audits/1/samples"), "items.3.") == (0, 0, "passed")
-    expect counts_in(ann.get("/audits/1")) == (3, 0)
-    expect counts_in(ann.get("/audits"), "items.0.") == (3, 0)
-    expect counts_in(ann.post("/audits/1/stop", "")) == (3, 0)
-
-    expect pages_of_runs(ann, "outcome=open&limit=2") == [[4, 3], [2]]
-    expect pages_of_runs(ann, "outcome=passed") == [[1]]
-    expect pages_of_runs(ann, "outcome=failed") == [[]]
-    expect pages_of_runs(ann, "outcome=") == [[4, 3, 2, 1]]
-    expect ann.get("/audits/1/samples?outcome=bad").status() == 400
-  })
-}
-
-test "samples that an earlier release stored have outcomes" {
-  with_old_samples(() => {
-    expect tally_in(admin().get("/audits/1/samples/1")) == (0, 0, "passed")
-    expect tally_in(admin().get("/audits/1/samples/2")) == (0, 0, "open")
-    expect counts_in(admin().get("/audits/1")) == (1, 0)
   })
 }
 
@@ -415,31 +397,6 @@ test "an upload may be labeled as Excel's, and have a key that was used on anoth
   })
 }
 
-test "samples that an earlier release stored take findings" {
-  with_old_samples(() => {
-    expect result_of(upload(admin(), [])) == (0, 0, 0, "passed")
-    expect is_refused(upload(admin(), ["0,no,,"]), 400, row: 2)
-    expect result_of(upload(admin(), ["14,no,,"], "/audits/1/samples/2")) == (1, 1, 1, "failed")
-  })
-}
-
-test "findings that an earlier release stored stand, and new ones are counted on from them" {
-  old_rows: Sql = """
-    insert into sample values (1, 1, now(), now(), 3, now(), 1, array[0, 1, 2]);
-    insert into finding values
-      (1, 1, 1, 0, false, '', '', now(), 1, 'admin'),
-      (1, 1, 2, 0, true, '', 'looks fine', now(), 9, 'bo'),
-      (1, 1, 3, 1, false, '', 'cleared: not yet', now(), 1, 'admin')
-    """
-  with_old_database(recounting_release, old_rows, () => {
-    ann = add_account("ann", :auditor)
-    expect result_of(upload_file(ann, ann.get("{run_1}/checklist.csv").body)) == (0, 2, 1, "failed")
-    expect is_refused(upload(admin(), ["1,yes,,cleared: wrong key"]), 409, row: 2)
-    expect is_refused(upload(ann, ["1,yes,,cleared: not yet"]), 409, row: 2)
-    expect result_of(upload(ann, ["1,yes,,cleared: wrong key", "2,yes,,"])) == (2, 3, 0, "passed")
-  })
-}
-
 // ## Standings
 
 test "a log's standing follows the samples of all of its audits" {
@@ -498,12 +455,6 @@ test "a log whose only audit hasn't drawn yet is unaudited" {
   })
 }
 
-test "samples that an earlier release stored count toward their log's standing" {
-  with_old_samples(() => {
-    expect standing_of(admin(), 1) == "open 0" and pages_of_logs(admin(), "standing=open") == [[1]]
-  })
-}
-
 test "a keeper's log has neither its standing nor its passed size" {
   with_server(() => {
     (kim, ann) = (add_account("kim", :keeper), add_account("ann", :auditor))
@@ -524,67 +475,6 @@ test "a keeper can't filter their logs by standing" {
     for standing in standings { expect kim.get("/logs?standing={standing}").status() == 403 }
     expect kim.get("/logs?standing=bad").status() == 400
     expect pages_of_logs(kim, "standing=&limit=1") == [[1], [3]]
-  })
-}
-
-// ## Redrawing
-
-test "another auditor confirms a sample with its seed and log size, after the log has grown" {
-  with_server(() => {
-    (kim, _, bo) = set_up_sample()
-    _ = report_size(kim, 1001)
-    expect confirm(bo, "2027-Q1", 1000).json_at("confirmed") == "true"
-    expect confirm(bo, "2027-Q2", 1000).json_at("confirmed") == "false"
-    expect confirm(bo, "2027-Q1", 1001).json_at("confirmed") == "false"
-    expect confirm(bo, "2027-Q1", 1000, "/audits/1/samples/2").status() == 404
-    expect confirm(kim, "2027-Q1", 1000).status() == 403
-  })
-}
-
-test "a sample of the whole log is confirmed with any seed, but only with its own log size" {
-  with_server(() => {
-    (_, ann) = set_up_log(3)
-    expect ann.get(audit_daily(ann, log_id: 1, sample_size: 3)).json_at("positions") == "[0,1,2]"
-    expect confirm(ann, "2027-Q3", 3).json_at("confirmed") == "true"
-    expect confirm(ann, "2027-Q3", 4).json_at("confirmed") == "false"
-
-    redrawn = ann.post("/redraw", `{"seed":"2027-Q3","log_size":4,"sample_size":3}`)
-    expect redrawn.json_at("positions") == "[0,1,2]"
-  })
-}
-
-test "a stored sample that isn't what its seed gives is not confirmed" {
-  // The second is the seed's sample of four, where the audit asks for five. The database would
-  // refuse that now, so they're stored before the migration that added the rule.
-  expect sampling.draw("2027-Q1", 1000, 4) == [14, 417, 469, 677]
-  old_rows: Sql = """
-    insert into sample values
-      (1, 1, now(), now(), 1000, now(), 0.5, array[14, 359, 417, 469, 677]),
-      (1, 2, now() + '10m', now(), 1000, now(), 0.5, array[14, 417, 469, 677]),
-      (1, 3, now() + '20m', now(), 1000, now(), 0.5, array[14, 359, 418, 469, 677])
-    """
-  with_old_database(first_release, old_rows, () => {
-    ann = add_account("ann", :auditor)
-    verdicts = [1, 2, 3].map(run => {
-      confirm(ann, "2027-Q1", 1000, "/audits/1/samples/{run}").json_at("confirmed")
-    })
-
-    expect verdicts == ["true", "false", "false"]
-  })
-}
-
-test "an auditor can redraw a sample or size one without an audit" {
-  with_server(() => {
-    (kim, ann) = set_up_log(0)
-    body = `{"seed":"2027-Q1","log_size":1000,"sample_size":5}`
-    expect ann.post("/redraw", body).json_at("positions") == "[14,359,417,469,677]"
-    expect ann.post("/redraw", body.replace("1000", "-1")).status() == 400
-
-    path = "/confidence?log_size=49&sample_size=6&tampered=6"
-    expect ann.get(path).json_at("confidence") == "0.564035024"
-    expect ann.get("{path}&catch_at_least=3").json_at("confidence") == "0.018637545"
-    expect ann.get("{path}&catch_at_least=101").status() == 400
-    expect kim.post("/redraw", body).status() == 403 and kim.get(path).status() == 403
   })
 }
 
