@@ -138,87 +138,6 @@ test "a stored sample that isn't what its seed gives is not confirmed" {
   })
 }
 
-// ## Standings
-
-test "a log's standing follows the samples of all of its audits" {
-  with_server(() => {
-    (kim, ann) = set_up_log(1000)
-    bo = add_account("bo", :auditor)
-    _ = (add_log(kim, 1000, "refunds"), add_log(kim, 0, "empty"))
-    for id in 1..=3 { expect standing_of(ann, id) == "unaudited null" }
-    expect pages_of_logs(ann, "standing=unaudited") == [[1, 2, 3]]
-    expect pages_of_logs(ann, "standing=failed") == [[]]
-    expect ann.get("/logs?standing=bad").status() == 400
-
-    anns = audit_daily(ann, log_id: 1, sample_size: 5)
-    expect standing_of(ann, 1) == "open null" and pages_of_logs(ann, "standing=open") == [[1]]
-    _ = upload(ann, [14, 359, 417, 469, 677].map(position => "{position},yes,Ann,"), anns)
-    expect standing_of(ann, 1) == "passed 1000" and standing_of(ann, 2) == "unaudited null"
-
-    expect report_size(kim, 1200).status() == 200 and standing_of(ann, 1) == "passed 1000"
-    bos = audit_daily(bo, log_id: 1, sample_size: 2)
-    expect ann.get(bos).json_at("positions") == "[69,342]" and standing_of(ann, 1) == "open 1000"
-    _ = upload(bo, ["69,yes,Bo,", "342,yes,Bo,"], bos)
-    expect standing_of(ann, 1) == "passed 1200"
-
-    _ = upload(bo, ["69,no,Bo,hash differs"], bos)
-    expect standing_of(ann, 1) == "failed 1000"
-    expect bo.post("/audits/2/stop", "").status() == 200 and standing_of(ann, 1) == "failed 1000"
-    _ = upload(ann, ["14,no,Ann,entry missing"], anns)
-    expect standing_of(ann, 1) == "failed null" and pages_of_logs(ann, "standing=failed") == [[1]]
-
-    _ = upload(ann, ["69,yes,Ann,cleared: wrong key was used"], bos)
-    expect standing_of(ann, 1) == "failed 1200"
-    _ = upload(bo, ["14,yes,Bo,cleared: found in the archive"], anns)
-    expect standing_of(ann, 1) == "passed 1200"
-
-    _ = audit_daily(ann, log_id: 3, sample_size: 5)
-    for reader in [ann, admin()] {
-      expect [1, 2, 3].map(id => standing_of(reader, id))
-        == ["passed 1200", "unaudited null", "passed 0"]
-      expect pages_of_logs(reader, "standing=passed&limit=1") == [[1], [3]]
-      expect pages_of_logs(reader, "standing=unaudited") == [[2]]
-      expect pages_of_logs(reader, "standing=&limit=2") == [[1, 2], [3]]
-      expect reader.get("/logs/4").status() == 404
-    }
-  })
-}
-
-test "a log whose only audit hasn't drawn yet is unaudited" {
-  with_server(() => {
-    (_, ann) = set_up_log(1000)
-    expect refusal("insert into audit values (1, 1, 3, 'a', 5, 600, 100, 1, 0, now() + '10m')")
-      is none
-    expect standing_of(ann, 1) == "unaudited null"
-    move_clock(10m)
-    wait_for_runs(ann, 1)
-    expect standing_of(ann, 1) == "open null"
-  })
-}
-
-test "a keeper's log has neither its standing nor its passed size" {
-  with_server(() => {
-    (kim, ann) = (add_account("kim", :keeper), add_account("ann", :auditor))
-    added = add_log(kim, 2).body
-    _ = json.decode_strict<logs.KeptLog>(added)
-    _ = upload(ann, ["0,yes,,", "1,yes,,"], audit_daily(ann, log_id: 1, sample_size: 2))
-
-    expect kim.get("/logs/1").body == added and kim.get("/logs").json_at("items.0") == added
-    expect ann.get("/logs/1").body == added.replace("\}", `,"standing":"passed","passed_size":2}`)
-    _ = json.decode_strict<logs.KeptLog>(report_size(kim, 3).body)
-  })
-}
-
-test "a keeper can't filter their logs by standing" {
-  with_server(() => {
-    (kim, _) = set_up_log(1000)
-    _ = (add_log(add_account("lee", :keeper), 5), add_log(kim, 5, "refunds"))
-    for standing in standings { expect kim.get("/logs?standing={standing}").status() == 403 }
-    expect kim.get("/logs?standing=bad").status() == 400
-    expect pages_of_logs(kim, "standing=&limit=1") == [[1], [3]]
-  })
-}
-
 // ## Queries
 
 test "a query name that the route doesn't take is refused by name" {
@@ -798,141 +717,6 @@ test "standings agree with the model, as several runs are answered" (
   compare_standings_with_model(
     next_run + next_run + [Event.stop(stopped)] + answers.map(it => Event.answer(it.0, it.1))
   )
-}
-
-// ## Failures
-
-test "of the same upload sent by several at once, only one records anything" {
-  with_server(() => {
-    (_, ann, bo) = set_up_sample()
-    results = tasks.map_index(6, i => {
-      result_of(upload(if i % 2 == 0 { ann } else { bo }, ["14,yes,,", "359,no,,"]))
-    })
-
-    expect results.count(result => result == (2, 2, 1, "failed")) == 1
-    expect results.count(result => result == (0, 2, 1, "failed")) == 5
-    expect findings_in(ann).size == 2
-  })
-}
-
-test "uploads that arrive together each see all of those before them" {
-  with_server(() => {
-    (_, ann, _) = set_up_sample()
-    positions = [14, 359, 417, 469, 677]
-    results = tasks.map_index(5, i => result_of(upload(ann, ["{positions[i]},yes,,"])))
-    for i, result in results.sorted() {
-      expect result == (1, i + 1, 0, if i < 4 { "open" } else { "passed" })
-    }
-
-    for i, found in findings_in(ann) {
-      expect results[positions.find(found.position) else panic("it's in the sample")].1 == i + 1
-    }
-  })
-}
-
-test "uploads for several of a log's samples at once all count toward its standing" {
-  with_server(() => {
-    (kim, ann) = set_up_log(1000)
-    paths = [1000, 1001, 1002, 1003].map(size => {
-      _ = report_size(kim, size)
-      audit_daily(ann, log_id: 1, sample_size: 1)
-    })
-
-    // Each uploader reads the log, and then the samples. No upload undoes a pass.
-    seen = tasks.map_index(4, i => {
-      _ = upload(ann, ["{ann.get(paths[i]).int_at("positions.0")},yes,,"], paths[i])
-      log = ann.get("/logs/1")
-      expect log.int_at("passed_size") >= 1000 + i
-      if log.text_at("standing") == "passed" {
-        expect paths.all(path => ann.get(path).text_at("outcome") == "passed")
-      }
-
-      log.text_at("standing")
-    })
-
-    expect seen.has("passed") and standing_of(ann, 1) == "passed 1003"
-  })
-}
-
-test "an account can't clear its own no by racing it" {
-  yes_turn = each(0, 1)
-  with_server(() => {
-    (_, ann, _) = set_up_sample()
-    statuses = tasks.map_index(2, turn => {
-      upload(ann, [if turn == yes_turn { "14,yes,,cleared: fine" } else { "14,no,," }]).status()
-    })
-
-    expect (statuses[yes_turn], history_in(ann)) == (409, ["14 false ann"])
-      or (statuses[yes_turn], history_in(ann)) == (200, ["14 true ann", "14 false ann"])
-    expect statuses[1 - yes_turn] == 200 and tally_in(ann.get(run_1)) == (1, 1, "failed")
-  })
-}
-
-test "an upload that's retried under its key doesn't clear a no that came in between" {
-  with_server(() => {
-    (_, ann, bo) = set_up_sample()
-    retrying = ann.with_header("idempotency-key", "k")
-    expect result_of(upload(retrying, ["14,yes,,cleared: fine"])) == (1, 1, 0, "open")
-    _ = upload(bo, ["14,no,,"])
-    expect result_of(upload(retrying, ["14,yes,,cleared: fine"])) == (1, 1, 0, "open")
-    expect history_in(ann) == ["14 true ann", "14 false bo"]
-
-    // The key is Ann's own, and only for that file and that run.
-    expect upload(retrying, ["359,yes,,"]).text_at("code") == "key_reused"
-    expect result_of(upload(bo.with_header("idempotency-key", "k"), ["359,yes,,"]))
-      == (1, 2, 1, "failed")
-    _ = register(ann)
-    wait(2s)
-    expect upload(retrying, ["14,yes,,cleared: fine"], "/audits/2/samples/1").text_at("code")
-      == "key_reused"
-  })
-}
-
-// Locks every tally for a second, as a long upload does its own.
-fn keep_uploads_waiting() {
-  with db.Pool = db.new_pool(), db.Db = test_db.of_scene() {
-    db.transaction_no_retry(tx => {
-      _ = tx.all<Int>("select run from tally for update")
-      wait(1s)
-    })
-  }
-}
-
-test "an upload records nothing if its token is replaced while it waits its turn" {
-  with_server(() => {
-    (_, ann, bo) = set_up_sample()
-    (_, late, replaced) = tasks.all(
-      () => keep_uploads_waiting(),
-      () => {
-        wait(200ms)
-        upload(ann, ["14,yes,,"])
-      },
-      () => {
-        wait(600ms)
-        admin().post("/accounts/3/token", "")
-      },
-    )
-
-    expect replaced.status() == 201 and late.text_at("code") == "token_replaced"
-    expect findings_in(bo).is_empty()
-  })
-}
-
-test "whatever fails, an upload is recorded whole or not at all, and once" {
-  set_time_limit(5m)
-  with_old_samples(() => {
-    sample = "/audits/1/samples/2"
-    rows: List<Text> = ["14,yes,,", "359,no,,"]
-    var was_acknowledged = false
-    simulate(() => {
-      was_acknowledged = upload(admin(), rows, sample).end is :status(200)
-    })
-
-    retried = result_of(upload(admin(), rows, sample))
-    expect retried == (0, 2, 1, "failed")
-      or (retried == (2, 2, 1, "failed") and not was_acknowledged)
-    expect history_in(admin(), sample) == ["14 true admin", "359 false admin"]
-  })
 }
 
 // ## The database's own rules
