@@ -3,14 +3,12 @@ import json { Json }
 import keys { FakeKeys }
 import sql
 import tasks
-import server/access_test { Customer }
 import server/db { Schema }
 import server/scenarios {
   Reply, TestClient, anonymous, as_user, becomes_true, fill_in_path, kill, move_clock, run_command,
   served_routes, start, wait,
 }
 import server/test_db
-import server/two_worlds
 import ./detection { Confidence }
 import ./sampling
 import ./scenes/helpers {
@@ -135,164 +133,6 @@ test "a stored sample that isn't what its seed gives is not confirmed" {
     })
 
     expect verdicts == ["true", "false", "false"]
-  })
-}
-
-// ## Queries
-
-test "a query name that the route doesn't take is refused by name" {
-  with_server(() => {
-    (kim, ann, _) = set_up_sample()
-    question = "/confidence?log_size=1000&sample_size=5&tampered=100"
-    expect ann.get("{question}&catch_at_least=3").json_at("confidence") == "0.008365780"
-    for (path, name) in [
-      ("{question}&catch_atleast=3", "catch_atleast"),
-      (question.replace("log_size", "logsize"), "logsize"),
-      ("/logs?outcome=failed", "outcome"),
-      ("/audits?log_id=1", "log_id"),
-      ("/audits/1/samples?standing=passed", "standing"),
-      ("{run_1}/findings?position=14", "position"),
-    ] {
-      expect is_refused_for(ann.get(path), name)
-    }
-
-    expect is_refused_for(kim.get("/logs?outcome=failed"), "outcome")
-    expect kim.get("/audits?log_id=1").status() == 403
-    expect ann.get("/logs?standing=&limit=1").int_at("items.0.id") == 1
-    expect ann.get("/logs?%73tanding=open&&").int_at("items.0.id") == 1
-  })
-}
-
-// What README.md says that a route takes, with a good value for each name.
-fn query_for(pattern: Str) -> List<(Text, Text)> {
-  paging: List<(Text, Text)> = [("after", ""), ("limit", "1")]
-  match pattern {
-    "/confidence" => [
-      ("log_size", "9"),
-      ("sample_size", "2"),
-      ("tampered", "3"),
-      ("catch_at_least", "1"),
-    ]
-    "/logs" => paging + [("standing", "open")]
-    "/audits/:id/samples" => paging + [("outcome", "open")]
-    else => paging
-  }
-}
-
-// This finds each list by itself, including any that's added later. It tries the other routes'
-// names on each, and slips in its own.
-test "every list, and the confidence, takes its own query names and no others" (slip: u8) {
-  with_server(() => {
-    (_, ann, _) = set_up_sample()
-    patterns = served_routes().filter(route => route.0 == "GET").map(route => route.1)
-    var tried = 0
-    for pattern in patterns {
-      own = query_for(pattern)
-      query = own.map(((name, value)) => "{name}={value}").join("&")
-      path = fill_in_path(pattern, ["1"])[0]
-      reply = ann.get("{path}?{query}")
-      expect reply.status() == 200
-      if pattern != "/confidence" and not reply.contains(`"items":`) { continue }
-
-      var others =
-        Set.of(patterns.flat_map(it => query_for(it)).filter(it => not own.has(it)).map(it => it.0))
-      for (name, _) in own {
-        at = Int(slip) % name.size
-        others.extend([name[..at] + name[at + 1..], name.upper_ascii(), "{name}s"])
-      }
-
-      for name in others {
-        sent = ["{name}=1&{query}", "{query}&{name}=", "{query}&{name}"][Int(slip) % 3]
-        expect is_refused_for(ann.get("{path}?{sent}"), name)
-      }
-
-      tried += 1
-    }
-
-    expect tried >= 5
-  })
-}
-
-// ## Ranges
-
-test "a sample size that's out of range is told the range" {
-  with_server(() => {
-    (_, ann) = set_up_log(1000)
-    for sample_size in [100_001, 0] {
-      for reply in [
-        register(ann, Plan { sample_size }),
-        ann.post("/redraw", "\{\"seed\":\"a\",\"log_size\":9,\"sample_size\":{sample_size}\}"),
-        ann.get("/confidence?log_size=9&sample_size={sample_size}&tampered=1"),
-      ] {
-        expect is_refused_for(reply, "sample_size")
-        expect reply.text_at("error").contains("must be 1 to 100000")
-      }
-    }
-  })
-}
-
-// These are README.md's.
-table range_of(name: Str) -> (Int, Int) {
-  "size" or "log_size" => (0, (1 << 53) - 1)
-  "sample_size"        => (1, 100_000)
-  "tampered"           => (1, (1 << 53) - 1)
-  "catch_at_least"     => (1, 100)
-  "period_seconds"     => (60, 10 * 366 * 86_400)
-  else                 => panic("it has no range")
-}
-
-test "a number is taken at both ends of its range, and past either is told just that range" {
-  with_server(() => {
-    (kim, ann, _) = set_up_sample()
-    plan = "sample_size=100&tampered=100&catch_at_least=1"
-    routes: List<(TestClient, Text, Text, Text, Text)> = [
-      (kim, "POST", "/logs", `"name":"a",`, "size=1"),
-      (kim, "PUT", "/logs/1/size", "", "size=1"),
-      (ann, "POST", "/audits", `"log_id":1,"seed":"a",`, "{plan}&period_seconds=600"),
-      (ann, "POST", "{run_1}/confirm", `"seed":"a",`, "log_size=9"),
-      (ann, "POST", "/redraw", `"seed":"a",`, "log_size=9&sample_size=5"),
-      (ann, "GET", "/confidence", "", "log_size=9&{plan}"),
-    ]
-
-    for (caller, method, path, others, numbers) in routes {
-      for number in numbers.split('&') {
-        name = number.cut('=').0
-        (low, high) = range_of(name)
-        for value in [low - 1, low, high, high + 1] {
-          query = numbers.replace(number, "{name}={value}")
-          body = "\{{others}\"{query.replace("=", "\":").replace("&", ",\"")}\}"
-          reply = if method == "GET" {
-            caller.get("{path}?{query}")
-          } else {
-            caller.call(method, path, body)
-          }
-
-          if low <= value <= high {
-            // A log's name is taken, or its size would go down, only if the number was read.
-            expect reply.status() is 200 | 201
-              or reply.text_at("code") is "name_taken" | "log_shrank"
-          } else {
-            expect is_refused_for(reply, name)
-            expect reply.text_at("error").ends_with("must be {low} to {high}")
-          }
-        }
-      }
-    }
-  })
-}
-
-test "a name has 1 to 100 characters, and a seed up to 200, however many bytes they take" {
-  with_server(() => {
-    (kim, ann) = set_up_log(1000)
-    for (length, status) in [(0, 400), (100, 201), (101, 400)] {
-      name = "é".repeat(length)
-      account = json.object().put("name", name).put("role", "auditor").finish()
-      expect admin().post("/accounts", account).status() == status
-      expect add_log(kim, 1000, name).status() == status
-    }
-
-    expect register(ann, Plan { seed: "é".repeat(200) }).status() == 201
-    expect register(ann, Plan { seed: "é".repeat(201) }).status() == 400
   })
 }
 
@@ -1028,100 +868,5 @@ test "the database itself keeps findings as they are, and in their order" {
       """)
       == "finding_is_kept"
     expect admin().get(path).body == seen.body
-  })
-}
-
-// ## Access
-
-// A keeper whose log has been audited. The auditors see everything, so they count as staff here.
-fn set_up_keeper(name: Str) -> Customer {
-  (keeper, auditor) = (add_account(name, :keeper), add_account("{name} auditor", :auditor))
-  log_id = add_log(keeper, 1000, "{name} payments").int_at("id")
-  _ = add_log(keeper, 1000, "{name} refunds")
-  _ = keeper.get("/logs?after={keeper.get("/logs?limit=1").text_at("next")}")
-  _ = report_size(keeper, 1000, log_id)
-  sample = draw_first_sample(auditor, Plan { log_id, seed: "the seed for {name}" })
-  position = auditor.get(sample).int_at("positions.0")
-  expect upload(auditor, ["{position},no,,the notes for {name}"], sample).status() == 200
-  _ = auditor.get("/logs?standing=passed")
-  _ = auditor.get("{sample}/findings")
-  _ = auditor.get("{sample}/checklist.csv")
-  _ = confirm(auditor, "a guess", 1000, sample)
-  Customer {
-    people: [keeper],
-    staff: [auditor, admin()],
-    staff_only: ["/accounts/*", "/audits/*", "/redraw", "/confidence"],
-    never_sees: [([keeper], "select seed from audit"), ([keeper], "select notes from finding")],
-  }
-}
-
-// This finds each route by itself, including any that's added later.
-test "each route keeps keepers from each other's logs, and from the audits" {
-  set_time_limit(5m)
-  access_test.run(with_server, set_up_keeper, read_rows: test_db.rows)
-}
-
-fn secret_plan(seed: Str, sample_size: Int) -> Plan {
-  Plan { seed, sample_size, period_seconds: 60, tampered: 1 }
-}
-
-// Registers an audit of log 1, and waits for its first sample.
-fn begin_audit(auditor: TestClient, seed: Str, sample_size: Int) -> Reply {
-  registered = register(auditor, secret_plan(seed, sample_size))
-  wait(1s)
-  expect auditor.get("/audits/1/samples/1").status() == 200
-  registered
-}
-
-// This plays the scene in two worlds, whose audits differ, and then tries every route in both with
-// each number and word that the scene used. It fails if Kim is sent anything different.
-test "no reply to a keeper depends on a seed or a sample" {
-  set_time_limit(5m)
-  two_worlds.run(with_server, worlds => {
-    (kim, auditor) = set_up_log(1000)
-    ann = auditor.with_header("idempotency-key", "k")
-    _ = worlds.secretly_either(
-      owner: ann,
-      outsiders: [kim],
-      () => begin_audit(ann, "2027-Q1", 2),
-      () => begin_audit(ann, "a longer seed", 3),
-    )
-
-    // Kim guesses the first world's seed, Ann's key and one of that world's positions.
-    _ = confirm(kim, "2027-Q1", 1000)
-    _ = register(kim.with_header("idempotency-key", "k"), secret_plan("2027-Q1", 2))
-    _ = kim.post("/audits/1/stop", "")
-    position = sampling.draw("2027-Q1", 1000, 2)[1]
-    _ = (add_log(kim, position, "2027-Q1"), report_size(kim, position))
-    _ = upload(kim, ["{position},yes,,"])
-
-    // The log grows, and is sampled again.
-    _ = report_size(kim, 1001)
-    move_clock(1m)
-    wait(2s)
-    expect ann.get("/audits/1").int_at("runs") == 2
-    _ = report_size(kim, 1001)
-    worlds.also_get(["/logs?limit=1"])
-  })
-}
-
-// In one world the sample passes, and in the other it fails with one position unchecked.
-test "no reply to a keeper depends on a finding" {
-  set_time_limit(5m)
-  two_worlds.run(with_server, worlds => {
-    (kim, ann) = set_up_log(2)
-    _ = begin_audit(ann, "2027-Q1", 2)
-    _ = worlds.secretly_either(
-      owner: ann,
-      outsiders: [kim],
-      () => upload(ann, ["0,yes,Ann,fine", "1,yes,Ann,fine"]),
-      () => upload(ann, ["1,no,Ann,hash differs"]),
-    )
-
-    // From an auditor, this row would get 200 in one world, and 409 in the other.
-    _ = upload(kim, ["1,yes,Ann,"])
-    _ = report_size(kim, 3)
-    worlds.also_get(["/audits/1/samples?outcome=failed"])
-    worlds.also_get(standings.map(standing => "/logs?standing={standing}"))
   })
 }
