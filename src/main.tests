@@ -1,5 +1,4 @@
 // These tests run the real server beside an empty database, on a simulated network and clock.
-import json { Json }
 import keys { FakeKeys }
 import sql
 import tasks
@@ -134,119 +133,6 @@ test "a stored sample that isn't what its seed gives is not confirmed" {
 
     expect verdicts == ["true", "false", "false"]
   })
-}
-
-// ## A model
-// Three audits, whose numbers all differ, of two logs. No audit has the same id as its log.
-
-const plans: List<Plan> = [
-  Plan {
-    log_id: 2,
-    seed: "a",
-    sample_size: 4,
-    period_seconds: 600,
-    tampered: 7,
-    catch_at_least: 2,
-  },
-  Plan { log_id: 1, seed: "b", sample_size: 9, period_seconds: 1200, tampered: 3 },
-  Plan {
-    log_id: 2,
-    seed: "c",
-    sample_size: 6,
-    period_seconds: 1800,
-    tampered: 8,
-    catch_at_least: 5,
-  },
-]
-
-type LogIndex = Int where 0 <= it < 2
-type AuditIndex = Int where 0 <= it < 3
-type Action = grow(LogIndex, u8) | pass_ten_minutes | stop(AuditIndex) | crash
-type Actions = List<Action> where it.size <= 12
-
-data Stored is Json { log_size: Int, size: Int, confidence: Confidence, positions: List<Int> }
-
-// Expects the audit to have a sample for each of these sizes of its log, and no more.
-fn expect_samples(auditor: TestClient, id: Int, plan: Plan, log_sizes: [Int]) {
-  expect auditor.get("/audits/{id}").int_at("runs") == log_sizes.size
-  expect auditor.get("/audits/{id}/samples").int_at("items.size") == log_sizes.size
-  for i, log_size in log_sizes {
-    path = "/audits/{id}/samples/{i + 1}"
-    positions = sampling.draw(plan.seed, log_size, plan.sample_size)
-    expect json.decode<Stored>(auditor.get(path).body) == Stored {
-      log_size,
-      size: min(plan.sample_size, log_size),
-      confidence: detection.confidence(
-        log_size,
-        plan.sample_size,
-        plan.tampered,
-        plan.catch_at_least else 1,
-      ),
-      positions,
-    }
-
-    rows = positions.map(position => "{position},,,\r\n").join("")
-    expect auditor.get("{path}/checklist.csv").body == "{checklist_heading}{rows}"
-    expect confirm(auditor, plan.seed, log_size, path).json_at("confirmed") == "true"
-  }
-}
-
-fn compare_with_model(actions: [Action]) {
-  with_server(() => {
-    (kim, ann) = set_up_log(5)
-    _ = add_log(kim, 20, "refunds")
-    for plan in plans { expect register(ann, plan).status() == 201 }
-    wait(2s)
-
-    var log_sizes = [5, 20], elapsed_seconds = 0, stopped = Set<Int>()
-    var sampled: List<List<Int>> = plans.map(plan => [log_sizes[plan.log_id - 1]])
-    for action in actions {
-      match action {
-        :grow(log, entries) => {
-          log_sizes[log] += entries
-          expect report_size(kim, log_sizes[log], log_id: log + 1).status() == 200
-        }
-        :pass_ten_minutes => {
-          move_clock(10m)
-          wait(2s)
-          elapsed_seconds += 600
-          for i, plan in plans {
-            if elapsed_seconds % plan.period_seconds == 0 and not stopped.has(i) {
-              sampled[i].push(log_sizes[plan.log_id - 1])
-            }
-          }
-        }
-        :stop(audit) => {
-          expect ann.post("/audits/{audit + 1}/stop", "").status() == 200
-          stopped.add(audit)
-        }
-        :crash => {
-          kill()
-          start([])
-        }
-      }
-    }
-
-    for i, plan in plans { expect_samples(ann, i + 1, plan, sampled[i]) }
-  })
-}
-
-test "each audit samples its own log, by its own plan and schedule" {
-  compare_with_model([
-    :grow(0, 10),
-    :pass_ten_minutes,
-    :grow(1, 30),
-    :pass_ten_minutes,
-    :crash,
-    :stop(0),
-    :grow(1, 1),
-    :pass_ten_minutes,
-    :pass_ten_minutes,
-  ])
-}
-
-test "the samples agree with the model, whatever happens between runs" (actions: Actions) {
-  compare_with_model(actions)
 }
 
 // ## A model of findings
@@ -434,129 +320,6 @@ test "a sample's counts are the same whether its rows come in one upload or in m
       expect (recorded, checked, not_intact, outcome) == whole
     }
   })
-}
-
-// ## A model of standings
-// Log 1 has audit 2, log 2 has audits 1 and 3, and log 3 has none. A sample has at most one
-// position, so one row decides it.
-
-const audited_logs: List<Int> = [2, 1, 2]
-
-// An answer is for the sample at that index, in the order that they were drawn, counting round.
-type Event = grow(LogIndex) | pass_ten_minutes | stop(AuditIndex) | answer(u8, Bool)
-type Events = List<Event> where it.size <= 12
-data ModeledSample { log_id: Int, path: Text, log_size: Int, outcome: samples.Outcome }
-
-// Follows the ticket's words.
-fn model_standing(own: [ModeledSample]) -> Text {
-  standing = if own.any(sample => sample.outcome is :failed) {
-    "failed"
-  } else if own.any(sample => sample.outcome is :open) {
-    "open"
-  } else if not own.is_empty() {
-    "passed"
-  } else {
-    "unaudited"
-  }
-
-  passed_sizes = own.filter(sample => sample.outcome is :passed).map(sample => sample.log_size)
-  if passed_sizes.max() is some(size) { "{standing} {size}" } else { "{standing} null" }
-}
-
-fn model_run(run: Int, log_sizes: [Int], stopped: Set<Int>) -> List<ModeledSample> {
-  [0, 1, 2].filter(audit => not stopped.has(audit)).map(audit => {
-    log_size = log_sizes[audited_logs[audit] - 1]
-    ModeledSample {
-      log_id: audited_logs[audit],
-      path: "/audits/{audit + 1}/samples/{run}",
-      log_size,
-      outcome: if log_size == 0 { :passed } else { :open },
-    }
-  })
-}
-
-fn expect_standings(auditor: TestClient, drawn: [ModeledSample]) {
-  expected = [1, 2, 3].map(id => model_standing(drawn.filter(sample => sample.log_id == id)))
-  expect [1, 2, 3].map(id => standing_of(auditor, id)) == expected
-  for standing in standings {
-    ids = [1, 2, 3].filter(id => expected[id - 1].starts_with(standing))
-    expect pages_of_logs(auditor, "standing={standing}") == [ids]
-  }
-}
-
-fn compare_standings_with_model(events: [Event]) {
-  with_server(() => {
-    (kim, ann) = set_up_log(0)
-    bo = add_account("bo", :auditor)
-    _ = (add_log(kim, 100, "refunds"), add_log(kim, 200, "fees"))
-    for log_id in audited_logs { _ = register(ann, Plan { log_id, sample_size: 1 }) }
-    wait(2s)
-
-    var log_sizes = [0, 100], runs = 1, stopped = Set<Int>()
-    var drawn = model_run(runs, log_sizes, stopped)
-    for step, event in events {
-      match event {
-        :grow(log) => {
-          log_sizes[log] += 1
-          expect report_size(kim, log_sizes[log], log_id: log + 1).status() == 200
-        }
-        :pass_ten_minutes => {
-          move_clock(10m)
-          wait(2s)
-          runs += 1
-          drawn.append(model_run(runs, log_sizes, stopped))
-        }
-        :stop(audit) => {
-          expect ann.post("/audits/{audit + 1}/stop", "").status() == 200
-          stopped.add(audit)
-        }
-        :answer(index, intact) => {
-          edit sample = drawn[Int(index) % drawn.size]
-          position = sampling.draw("2027-Q1", sample.log_size, 1).first() else continue
-          (by, word) = if intact { (bo, "yes") } else { (ann, "no") }
-          expect upload(by, ["{position},{word},,cleared: {step}"], sample.path).status() == 200
-          sample.outcome = if intact { :passed } else { :failed }
-        }
-      }
-
-      expect_standings(ann, drawn)
-    }
-  })
-}
-
-test "a log's passed size falls back to an earlier run, and one open run keeps it from passing" {
-  compare_standings_with_model([
-    :answer(0, true),
-    :stop(2),
-    :grow(1),
-    :pass_ten_minutes,
-    :grow(1),
-    :grow(0),
-    :pass_ten_minutes,
-    :answer(5, true),
-    :answer(3, true),
-    :answer(5, false),
-    :answer(3, false),
-    :answer(6, true),
-    :answer(3, true),
-    :answer(5, true),
-    :answer(2, true),
-  ])
-}
-
-test "standings agree with the model, whatever is drawn and found" (events: Events) {
-  compare_standings_with_model(events)
-}
-
-// Events that are drawn freely seldom reach a second run.
-test "standings agree with the model, as several runs are answered" (
-  stopped: AuditIndex,
-  answers: [(u8, Bool); 12],
-) {
-  next_run: List<Event> = [:grow(0), :grow(1), :pass_ten_minutes]
-  compare_standings_with_model(
-    next_run + next_run + [Event.stop(stopped)] + answers.map(it => Event.answer(it.0, it.1))
-  )
 }
 
 // ## The database's own rules

@@ -199,6 +199,12 @@ pub fn history_in(auditor: TestClient, sample: Str = run_1) -> List<Text> {
   findings_in(auditor, sample).map(found => "{found.position} {found.intact} {found.account_name}")
 }
 
+// ## Models
+
+// The models of runs and of standings each have two audited logs, and three audits.
+pub type LogIndex = Int where 0 <= it < 2
+pub type AuditIndex = Int where 0 <= it < 3
+
 // ## The database
 
 // Sends a statement as another program would, and returns the name of the rule that refused it.
