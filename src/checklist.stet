@@ -3,6 +3,7 @@ import csv
 import error
 import sql { Row }
 import unicode
+import ./marks
 
 const header: List<Text> = ["position (from zero)", "intact", "checked by", "notes"]
 
@@ -11,50 +12,6 @@ pub type Notes = Text where it.char_count() <= 1000
 
 // What an auditor says of one position.
 pub data Answer is Row { intact: Bool, checked_by: CheckedBy, notes: Notes }
-
-// ## Marks
-
-fn leading_quotes(text: Str) -> Int { text.skip(0, "'") }
-
-// Text that begins with ' counts too, so that an upload can tell its own ' from a mark.
-fn is_like_formula(text: Str) -> Bool {
-  unicode.trim(text[leading_quotes(text)..]).get(0) is some('=' | '+' | '-' | '@')
-}
-
-// Returns a line of the file. A spreadsheet won't round a long position, run a note or turn it into
-// a number, since each of those gets a '.
-fn write_row(cells: [Text]) -> Text {
-  var sheet = csv.Writer.for_people(',', [:codes, :words, :words, :words])
-  sheet.write_row(cells)
-  line = sheet.take_text()
-  if not cells.any(cell => is_like_formula(cell)) { return line }
-
-  // The writer leaves some of those unmarked, such as -£500, and would double a mark that it was
-  // given. So they're marked afterward, and quoted as it quotes a row that has a formula.
-  var written = cells_in(line)
-  for i, cell in cells {
-    if is_like_formula(cell) and not has_first_mark(written[i], cell) { written[i].insert(0, "'") }
-  }
-
-  written.map(cell => "\"{cell.replace("\"", "\"\"")}\"").join(",") + "\r\n"
-}
-
-fn cells_in(line: Str) -> List<Text> {
-  rows = csv.rows(line, ',') catch _ { panic("a line that was just written is well formed") }
-  rows[0]
-}
-
-fn has_first_mark(written: Str, text: Str) -> Bool {
-  leading_quotes(written) > leading_quotes(text)
-}
-
-// Takes out each ' of a name or a note that a download would put back. The library is only right
-// about those inside a cell. At the start, it also takes out one that only a code would have.
-fn unmarked(cell: Str) -> Text {
-  text = cell[..leading_quotes(cell)] + csv.unescape_formula(cell).trim_start_chars("'")
-  rest = text.strip_prefix("'") else return text
-  if has_first_mark(cells_in(write_row(["", rest]))[1], rest) { copy rest } else { text }
-}
 
 // ## Writing
 
@@ -74,6 +31,15 @@ pub fn write_rows(positions: [Int], answers: Map<Int, Answer>) -> Text {
   }
 
   rows
+}
+
+// Returns a line of the file, whose cells are as `marks.marked` gives them.
+fn write_row(cells: [Text]) -> Text {
+  if not cells.any(cell => marks.is_like_formula(cell)) { return marks.library_line(cells) }
+
+  // The library would double a mark that it was given, so it can't write this row. Every cell is
+  // quoted, as in its own rows that have a formula.
+  cells.map(cell => "\"{marks.marked(cell)}\"").join(",") + "\r\n"
 }
 
 // ## Reading
@@ -139,10 +105,10 @@ fn parse_position(cell: Str) -> Int? { Int.of(try cell.trim_prefix("'").to_u64()
 
 // Returns none if `intact` is blank. A ' that a download adds isn't part of the text.
 fn parse_answer(row: Int, intact_cell: Str, checked_by_cell: Str, notes_cell: Str) -> Answer? {
-  checked_by = CheckedBy.of(unmarked(checked_by_cell))
+  checked_by = CheckedBy.of(marks.unmarked(checked_by_cell))
     else fail at_fault(row, "\"checked by\" has over 100 characters")
-  notes =
-    Notes.of(unmarked(notes_cell)) else fail at_fault(row, "\"notes\" has over 1000 characters")
+  notes = Notes.of(marks.unmarked(notes_cell))
+    else fail at_fault(row, "\"notes\" has over 1000 characters")
   if intact_cell.is_blank() { return none }
 
   intact = match unicode.trim(intact_cell).lower_ascii() {

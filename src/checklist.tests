@@ -258,3 +258,13 @@ test "every short text is downloaded safely, with each mark that the library giv
     }
   }
 }
+
+// The name decides which of its two ways `write_row` takes.
+test "a cell has the marks that `marked` gives it, whatever else is in its row" {
+  (position, name) = (each("14", "153188190039"), each("Ann", "=Ann"))
+  for text in short_texts() {
+    cells: List<Text> = [position, "no", name, text]
+    written = csv.rows(write_row(cells), ',')[0]
+    expect written.map(cell => cell.replace("\"", "\"\"")) == cells.map(cell => marks.marked(cell))
+  }
+}
