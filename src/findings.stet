@@ -12,6 +12,7 @@ import server/sheets
 import server/verbs { Verbs }
 import ./access { Auditor, Bearer, Findings }
 import ./checklist { Answer, Entry }
+import ./clearing { Past }
 import ./queries { Only, Paging }
 import ./samples { Outcome }
 import ./sizes { SampleSize }
@@ -102,55 +103,6 @@ fn download_checklist(auditor: Auditor, edit out: http.Stream, id: Int, run: Int
 
 // ## Uploading
 
-// What a row lacks, if it would clear a `no` and can't.
-table Lack      | need: Literal {
-  other_account | "an account that never recorded one there"
-  keyword       | "notes that begin with 'cleared:' and give a reason"
-  reason        | "a reason after 'cleared:'"
-  new_notes     | "notes that differ from those of every earlier finding there"
-}
-
-type Effect = is_repeat | adds | cannot_clear(Lack)
-
-// What a run's findings at one position say of an uploaded row. `has_said_no` is whether its
-// uploader recorded a `no` in any of them, and `has_same_notes` whether any has its notes.
-data Past is Row { latest: Answer, has_said_no: Bool, has_same_notes: Bool }
-
-// Returns what a row does. It has no past if its position has no finding.
-fn effect_of(answer: Answer, past: Past?) -> Effect uses nothing {
-  spec repeats = past is some(before) and before.latest == answer
-  spec clears = past is some(before) and not before.latest.intact and answer.intact
-  spec gives_reason =
-    answer.notes.lower_ascii().starts_with("cleared:") and not answer.notes[8..].is_blank()
-  spec is_new_voice = past is some(before) and not before.has_said_no and not before.has_same_notes
-
-  claim (result is :is_repeat) == repeats
-  claim (result is :adds) == (not repeats and (not clears or (gives_reason and is_new_voice)))
-
-  // Nobody is kept from reporting tampering, and whoever reported it can't take that back.
-  claim if not answer.intact { result is :adds or repeats }
-  claim if past is some(before)
-      and before.has_said_no
-      and not before.latest.intact
-      and result is :adds {
-    not answer.intact
-  }
-
-  // A no is only cleared in so many words, and never by ones that were there to be copied.
-  claim if clears and result is :adds { gives_reason }
-  claim if clears and past is some(before) and before.has_same_notes { result is :cannot_clear(_) }
-
-  Past { latest, has_said_no, has_same_notes } = past else return :adds
-  if answer == latest { return :is_repeat }
-  if latest.intact or not answer.intact { return :adds }
-  if has_said_no { return :cannot_clear(:other_account) }
-
-  keyword = "cleared:"
-  if not answer.notes.lower_ascii().starts_with(keyword) { return :cannot_clear(:keyword) }
-  if answer.notes[keyword.size..].is_blank() { return :cannot_clear(:reason) }
-  if has_same_notes { :cannot_clear(:new_notes) } else { :adds }
-}
-
 data Upload { audit_id: Int, run: Int, entries: List<Entry> }
 
 // This isn't a `change`, which is serializable. A large upload takes seconds, so there it would
@@ -229,7 +181,7 @@ fn new_entries(auditor: Auditor, edit tx: Tx, upload: Upload) -> List<Entry> {
   for batch in upload.entries.chunks(batch_size) {
     pasts = pasts_of(auditor, edit tx, findings_of(auditor, upload.audit_id, upload.run), batch)
     for entry in batch {
-      match effect_of(entry.answer, pasts.get(entry.position)) {
+      match clearing.effect_of(entry.answer, pasts.get(entry.position)) {
         :is_repeat => {}
         :adds => new.push(entry)
         :cannot_clear(lack) => refused.push((entry.row, lack.need))
