@@ -13,11 +13,13 @@ import ./access { Bearer, Role }
 import ./accounts
 import ./audits
 import ./database
+import ./downloads
 import ./findings
 import ./logs
 import ./planning
 import ./runs
 import ./samples
+import ./uploads
 
 // Every sample is written by this one function, which claims what it holds.
 claim never uses access.samples_for_job except [runs.store]
@@ -43,7 +45,9 @@ fn add_routes(edit router: http.Router<Bearer>) {
   logs.add_routes(edit router)
   audits.add_routes(edit router)
   samples.add_routes(edit router)
+  downloads.add_routes(edit router)
   findings.add_routes(edit router)
+  uploads.add_routes(edit router)
   planning.add_routes(edit router)
   router.background(runs.run)
   router.health("/healthz", () => true)
