@@ -72,6 +72,7 @@ fn record(auditor: Auditor, edit tx: Tx, upload: Upload) -> Recorded {
     where audit_id = {audit_id} and run = {run} for update
     """))
 
+  if not upload.entries.is_empty() { turn_off_sorts_and_jit(edit tx) }
   new = new_entries(auditor, edit tx, upload)
 
   // It's one statement, since the database reads the sample's positions after each.
@@ -92,6 +93,14 @@ fn record(auditor: Auditor, edit tx: Tx, upload: Upload) -> Recorded {
     select findings - {last_number} as recorded, checked, not_intact, outcome
     from {access.tallies(auditor)} where audit_id = {audit_id} and run = {run}
     """))
+}
+
+// Both settings last for the rest of the transaction, and are there for `pasts_of`:
+// - With sorts off, Postgres gets the order that it asks for from an index.
+// - A sort that's still needed then counts as hugely costly, which would have Postgres compile the
+//   statement with its JIT. That takes far longer than running it.
+fn turn_off_sorts_and_jit(edit tx: Tx) {
+  tx.execute("select set_config('enable_sort', 'off', true), set_config('jit', 'off', true)")
 }
 
 // Returns the entries that add a finding, or fails with 409 for the file's first row that can't
@@ -118,7 +127,8 @@ fn new_entries(auditor: Auditor, edit tx: Tx, upload: Upload) -> List<Entry> {
 
 data PastAt is Row { position: Int, past: Past }
 
-// Returns the past of each entry that has one, by position. It reads no other position's findings.
+// Returns the past of each entry that has one, by position. After `turn_off_sorts_and_jit`, it
+// reads no other position's findings.
 fn pasts_of(
   auditor: Auditor,
   edit tx: Tx,
@@ -126,9 +136,7 @@ fn pasts_of(
   entries: [Entry],
 ) -> Map<Int, Past> {
   // With stale statistics, Postgres may read the whole run for each entry. So this asks for an
-  // order that only finding_by_position has, and turns sorting off. With `position =`, the primary
-  // key would have that order too.
-  tx.execute("select set_config('enable_sort', 'off', true), set_config('jit', 'off', true)")
+  // order that only finding_by_position has. With `position =`, the primary key would have it too.
   found = tx.all<PastAt>("""
     select past.*
     from unnest(
