@@ -1,4 +1,43 @@
 // The tables. `stet test` checks every statement in the program against them.
+//
+// This is what guards each table today, whichever program writes to it. Each name is a step below,
+// where the rule is written. When you add a step, bring this list up to date.
+//
+// account: someone who may call, with their role and their token's hash.
+// - create_account: no two have the same token.
+// - admin_has_no_stored_token: account 1 has none.
+//
+// log: a log's size, as its keeper last reported it.
+// - create_log: its size isn't negative, and its keeper has no other log with its name.
+// - log_has_a_keeper: its account's role is `keeper`, and stays so.
+// - log_never_shrinks, log_keeps_its_id, log_is_kept: it's never made smaller, renumbered or
+//   deleted.
+//
+// audit: a plan for sampling a log, and when it runs next.
+// - create_audit: its log and its auditor exist.
+// - plan_is_final: only `runs` and `next_run_at` change.
+// - audit_stays_stopped, audit_is_kept: it's never restarted or deleted.
+//
+// sample: what one run drew. Only the first and the last of these cover a sample that was stored
+// before its rule.
+// - create_sample: a run or a due time has only one. Its positions are within its log size, and its
+//   confidence is from 0 to 1.
+// - positions_rise: so none is repeated.
+// - sample_has_planned_size: it's as large as its audit asks, or as its log if that's smaller.
+// - sample_is_within_log: its log has reached its log size.
+// - confidence_fits_plan: that's 1 exactly if it can't miss, and 0 if it can't catch enough.
+// - sample_is_final, sample_is_kept: it's never changed or deleted.
+//
+// tally: a sample's counts and outcome.
+// - create_tally: each sample gets one, and its outcome is worked out from its counts.
+// - tally_only_new_findings: each statement that adds findings moves the counts.
+// - tally_is_derived: only those two triggers write it.
+//
+// finding: an auditor's answer for one position of a sample.
+// - create_finding: a run has one finding for each number, which is at least 1.
+// - tally_only_new_findings: it's for one of its sample's positions, its number follows on from its
+//   run's last, and it doesn't clear a `no` where its own account has recorded one.
+// - finding_is_final, finding_is_kept: it's never changed or deleted.
 import server/db
 import server/db_rules
 import server/idempotency_sql
@@ -95,7 +134,7 @@ pub Migrations is db.Schema {
       "old.next_run_at is not null or new.next_run_at is null",
     ),
 
-    // A foreign key lets one statement delete a row and put another in its place.
+    // A foreign key doesn't stop these: one statement can delete a row, and put another there.
     db_rules.on_delete("audit_is_kept", "audit", "false"),
     db_rules.on_delete("log_is_kept", "log", "false"),
 
@@ -168,7 +207,7 @@ pub Migrations is db.Schema {
         """,
     ),
 
-    // A foreign key also lets one statement renumber a row, and give another its id.
+    // A foreign key doesn't stop this: one statement can renumber a row, and give another its id.
     db_rules.on_update("log_keeps_its_id", "log", "new.id = old.id"),
 
     // A sample never changes, so how it came out is in a row beside it. The database adds that row,
@@ -222,11 +261,11 @@ pub Migrations is db.Schema {
     // A run's findings are numbered from 1 with no gaps. So two writers that overlap want the same
     // number, and only one of them can commit.
     //
-    // The trigger runs once for a statement, and not for each of its 100,000 rows. It counts the
-    // whole run again, in one pass with no join, which stale statistics can't make slow.
+    // The trigger runs once for a statement, and not for each of its 100,000 rows. The body that
+    // this step gives `tally_findings` is no longer used, so read tally_only_new_findings for that.
     //
-    // A foreign key would lock the account for seconds, so a run of uploads could keep its token
-    // from being replaced.
+    // `account_id` has no foreign key. That would lock the account for seconds, so a stream of
+    // uploads could keep its token from being replaced.
     db.step(
       "create_finding",
       """
@@ -296,14 +335,13 @@ pub Migrations is db.Schema {
       "create index concurrently if not exists audit_by_log on audit (log_id)",
     ),
 
-    // This takes the place of create_finding's count of the whole run. Each new finding replaces
-    // the one before it at its position, so the tally moves by the difference. That counts every
-    // finding just once, since a statement's numbers have to follow on from those in the locked
-    // tally.
+    // This is the trigger that checks and counts findings. Each new one replaces the one before it
+    // at its position, so the tally moves by the difference. That counts every finding just once,
+    // since a statement's numbers have to follow on from those in the locked tally.
     //
     // With stale statistics, Postgres may read the whole run for each lookup. So each asks for an
     // order that only finding_by_position has, and sorting is off. With `position =`, the primary
-    // key would have that order too.
+    // key would have that order too. The JIT is off for the reason that uploads.stet gives.
     db.step(
       "tally_only_new_findings",
       """
