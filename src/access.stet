@@ -161,7 +161,7 @@ pub fn logs_to_add_to(user: User) -> sql.Writable<Logs, sql.Everyone> {
 
 // Auditors see every log, and a keeper only their own.
 pub fn visible_logs(user: User) -> sql.Rows<Logs> {
-  if user.caller.role >= auditor_rank { all_logs().read_only() } else { own_logs(user).read_only() }
+  if user.as_auditor() is none { own_logs(user).read_only() } else { all_logs().read_only() }
 }
 
 pub type Audits {}

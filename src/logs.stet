@@ -10,7 +10,7 @@ import server/row_ids { Id }
 import server/verbs { Verbs }
 import ./access { Auditor, Bearer, Logs, User }
 import ./queries { Only, Paging }
-import ./sizes { LogSize }
+import ./sizes { LogSize, Name }
 
 pub fn add_routes(edit router: http.Router<Bearer>) {
   router.change("POST /logs", add_log)
@@ -68,7 +68,6 @@ fn Assessed.shown(self) -> ShownLog {
   ShownLog { log: format.Flat(@log), standing: @standing, passed_size: some(@passed_size) }
 }
 
-type Name = Text where 1 <= it.char_count() <= 100
 data NewLog is Json { name: Name, size: LogSize }
 
 fn add_log(keeper: User, edit tx: Tx, new: NewLog) -> Created<KeptLog> {

@@ -1,4 +1,7 @@
-// The ranges of the numbers that callers give.
+// The ranges of the numbers that callers give, and the length of a name.
+
+// An account's, or a log's.
+pub type Name = Text where 1 <= it.char_count() <= 100
 
 // JavaScript's JSON reader would round a larger position.
 pub const max_log_size = (1 << 53) - 1
