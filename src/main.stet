@@ -35,7 +35,7 @@ claim never uses tables.Shared.rows except [
   access.tallies_to_lock,
   access.findings,
   access.own_findings,
-  runs.run,
+  runs.run_due_audits,
 ]
 
 claim never uses tables.Shared.whole except [access.Logs.column, access.Audits.column]
@@ -49,7 +49,7 @@ fn add_routes(edit router: http.Router<Bearer>) {
   findings.add_routes(edit router)
   uploads.add_routes(edit router)
   planning.add_routes(edit router)
-  router.background(runs.run)
+  router.background(runs.run_due_audits)
   router.health("/healthz", () => true)
 }
 

@@ -16,7 +16,8 @@ import ./sampling
 import ./schedule
 import ./sizes { LogSize }
 
-pub fn run() {
+// This goes on for as long as the server does.
+pub fn run_due_audits() {
   jobs_sql.run_due(
     "samples",
     () => access.running_audits_for_job(),
@@ -31,17 +32,18 @@ pub fn run() {
 }
 
 // An audit and its log, as they were when the run began.
-data Run { audit: Audit, log: KeptLog, began_at: Moment }
+data RunInputs { audit: Audit, log: KeptLog, began_at: Moment }
 
 // What a run has worked out from its audit's plan and its log's size.
-type Drawn { run: Run, positions: List<Int>, confidence: Confidence }
-  claim @positions == sampling.draw(@run.audit.seed, @run.log.size, @run.audit.sample_size)
-  claim @positions.size == min(@run.audit.sample_size, @run.log.size)
+type Drawn { inputs: RunInputs, positions: List<Int>, confidence: Confidence }
+  claim @positions == sampling.draw(@inputs.audit.seed, @inputs.log.size, @inputs.audit.sample_size)
+  claim @positions.size == min(@inputs.audit.sample_size, @inputs.log.size)
   claim every i, position in @positions {
-    0 <= position < @run.log.size and not @positions[..i].has(position)
+    0 <= position < @inputs.log.size and not @positions[..i].has(position)
   }
   claim @confidence == detection.confidence(
-    @run.log.size, @run.audit.sample_size, @run.audit.tampered, @run.audit.catch_at_least,
+    @inputs.log.size, @inputs.audit.sample_size, @inputs.audit.tampered,
+    @inputs.audit.catch_at_least,
   )
 
 data NewSample is Row {
@@ -55,17 +57,17 @@ data NewSample is Row {
   positions: List<Int>,
 }
 
-fn begin(edit tx: Tx, audit: Audit, _was_cut_short: Bool) -> Run? {
+fn begin(edit tx: Tx, audit: Audit, _was_cut_short: Bool) -> RunInputs? {
   log = row.required(tx.find<KeptLog>(access.logs_for_job(), audit.log_id))
 
   // The database's clock is the one that found the audit due.
-  Run { audit, log, began_at: row.required(tx.one<Moment>("select now()")) }
+  RunInputs { audit, log, began_at: row.required(tx.one<Moment>("select now()")) }
 }
 
-fn draw(run: Run) -> Drawn {
-  (audit, log_size) = (run.audit, run.log.size)
+fn draw(inputs: RunInputs) -> Drawn {
+  (audit, log_size) = (inputs.audit, inputs.log.size)
   drawn = cores.compute(() => Drawn {
-    run,
+    inputs,
     positions: sampling.draw(audit.seed, log_size, audit.sample_size),
     confidence: detection.confidence(
       log_size, audit.sample_size, audit.tampered, audit.catch_at_least,
@@ -81,18 +83,18 @@ fn save(edit tx: Tx, found: Audit?, drawn: Drawn) {
   runs = audit.runs + 1
   store(edit tx, drawn, runs, due_at)
 
-  next_run_at = schedule.next_run(due_at, audit.period_seconds, drawn.run.began_at)
+  next_run_at = schedule.next_run(due_at, audit.period_seconds, drawn.inputs.began_at)
   tx.save(access.running_audits_for_job(), audit, Audit { ..audit, runs, next_run_at })
 }
 
-// main.stet claims that nothing else can write a sample.
+// `run` is the run's number. main.stet claims that nothing else can write a sample.
 fn store(edit tx: Tx, drawn: Drawn, run: Int, due_at: Moment) {
-  spec audit = drawn.run.audit
+  spec audit = drawn.inputs.audit
 
   // The row has what its audit's plan gives for the log size that's in the row.
   claim before Tx.insert<Samples, sql.Everyone, NewSample>(_, _, sample) {
     sample.audit_id == audit.id
-      and sample.log_size == drawn.run.log.size
+      and sample.log_size == drawn.inputs.log.size
       and sample.positions == sampling.draw(audit.seed, sample.log_size, audit.sample_size)
       and sample.confidence == detection.confidence(
         sample.log_size, audit.sample_size, audit.tampered, audit.catch_at_least,
@@ -112,9 +114,9 @@ fn store(edit tx: Tx, drawn: Drawn, run: Int, due_at: Moment) {
   claim Tx.insert<Samples, sql.Everyone, NewSample> called and Tx.insert.calls.size == 1
   claim never uses Db.write except [Tx.insert]
 
-  Run { log, began_at, .. } = drawn.run
+  RunInputs { log, began_at, .. } = drawn.inputs
   tx.insert(access.samples_for_job(), NewSample {
-    audit_id: drawn.run.audit.id,
+    audit_id: drawn.inputs.audit.id,
     run,
     due_at,
     drawn_at: began_at,
