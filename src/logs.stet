@@ -55,7 +55,9 @@ fn assessed_logs(auditor: Auditor) -> sql.Rows<Assessed> {
     """
 }
 
-// The last two fields depend on samples and findings, so they're left out for a keeper.
+// The last two fields depend on samples and findings, so they're left out for a keeper. That gives
+// `passed_size` three states: none is left out, `some(none)` is an auditor's null when no sample
+// has passed, and the third is a size.
 data ShownLog is Json {
   log: format.Flat<KeptLog>,
   standing: Standing? = none,

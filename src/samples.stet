@@ -19,6 +19,8 @@ pub fn add_routes(edit router: http.Router<Bearer>) {
   router.read("POST /audits/:id/samples/:run/confirm", confirm)
 }
 
+// The database stores these names, and `logs.assessed_logs` relies on their alphabetical order,
+// which runs from worst to best: failed, open, passed. A new or renamed case has to keep to that.
 pub type Outcome = open | passed | failed
 pub Outcome is Json
 pub Outcome is Row
