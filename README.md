@@ -98,7 +98,7 @@ It's for the size that the keeper reported. So an audit's confidence can fall as
 3. Skip a hash of `2^64 − (2^64 mod log_size)` or more. Any other gives the position `hash mod log_size`, which is kept unless it's a repeat.
 4. Stop at `min(sample_size, log_size)` positions, and sort them.
 
-test/largest.py has this in Python.
+test/reference.py has this in Python.
 
 ## What's proved, and what's only tested
 **Proved,** for every input that the limits allow:

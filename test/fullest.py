@@ -7,14 +7,15 @@ import csv
 import io
 import urllib.request
 
-from largest import HEADER, MAX_LOG_SIZE, PORTS, add_sample, call, filled_in, two_servers, upload
+from service import (
+    HEADER, MAX_LOG_SIZE, PORTS, add_log, add_sample, call, filled_in, two_servers, upload,
+)
 
 NAME, NOTES = "🎲" * 100, "🎲" * 1000
 ROWS_IN_AN_UPLOAD = 3700
 
 with two_servers() as (keeper, auditor):
-    call(keeper, "/logs", {"name": "largest", "size": MAX_LOG_SIZE})
-    sample = add_sample(auditor)
+    sample = add_sample(auditor, add_log(keeper, MAX_LOG_SIZE))
     positions = call(auditor, sample)["positions"]
     size = len(positions)
     for start in range(0, size, ROWS_IN_AN_UPLOAD):

@@ -3,7 +3,7 @@
 import statistics
 import time
 
-from largest import add_sample, call, filled_in, two_servers, upload
+from service import add_log, add_sample, call, filled_in, two_servers, upload
 
 PART = 100
 
@@ -19,8 +19,8 @@ def time_part(auditor, sample, positions, start):
 
 
 with two_servers() as (keeper, auditor):
-    call(keeper, "/logs", {"name": "payments", "size": 1_000_000})
-    sample, twin = add_sample(auditor), add_sample(auditor)
+    log_id = add_log(keeper, 1_000_000)
+    sample, twin = add_sample(auditor, log_id), add_sample(auditor, log_id)
     positions = call(auditor, sample)["positions"]
     for start in range(0, 2000, PART):
         time_part(auditor, sample, positions, start)

@@ -8,7 +8,9 @@ import os
 import random
 import subprocess
 
-from largest import add_account, add_sample, call, filled_in, two_servers, upload, wait_until
+from service import (
+    add_account, add_log, add_sample, call, filled_in, two_servers, upload, wait_until,
+)
 
 SAMPLE_SIZE = 20_000
 rng = random.Random(1)
@@ -39,13 +41,13 @@ def argue(ann, bo, sample, positions, sizes):
 
 with two_servers() as (keeper, ann):
     bo = add_account("auditor")
-    call(keeper, "/logs", {"name": "payments", "size": 1_000_000})
+    log_id = add_log(keeper, 1_000_000)
     sql("alter table finding set (autovacuum_enabled = false)")
 
     # The statistics are of an empty table, then of other runs only, and then of this run too.
     recorded = 0
     for is_analyzed_again in [False, False, True]:
-        sample = add_sample(ann, SAMPLE_SIZE)
+        sample = add_sample(ann, log_id, SAMPLE_SIZE)
         positions = call(ann, sample)["positions"]
         sql("analyze finding")
         recorded += argue(ann, bo, sample, positions, [1])
