@@ -1,31 +1,62 @@
 # Seeded tamper spot checks
 
-An HTTP service on Postgres for a team that can't re-verify every entry of an append-only log. A log's *keeper* reports its size, and an *auditor* registers an audit with a seed, a sample size and a period. At each run the service stores a sample of positions to check, with the chance that it catches tampering. Another auditor can redraw the sample to confirm it, and download it as a checklist. When that comes back filled in, the service keeps its findings, and says whether the sample passed.
+This is an HTTP service for a compliance team that can't re-verify every entry of a large append-only log. It picks a random sample of entries to check on a schedule, says how likely that sample is to catch tampering, and keeps a record of what was found. It stores its data in Postgres, and never sees the log's entries.
 
-## Running it
-`stet build` writes the server to tmp/main. It needs Postgres 14 or later, and makes its own tables. Any number of copies can share the database.
+1. A log's *keeper* reports how many entries it has.
+2. An *auditor* registers an *audit* of that log, with a seed, a sample size and a period.
+3. Once in each period, a *run* of the audit stores a *sample*, which is a list of positions in the log. Any auditor can draw it again from the seed, to confirm it.
+4. An auditor downloads the sample as a *checklist*, checks those entries, and uploads the answers. The service keeps them as *findings*, and says whether the sample has passed.
 
+The rules for a sample, its confidence and the decision to clear a finding of tampering are proved. The HTTP routes and the SQL around them are only tested. [The last section](#whats-proved-and-whats-only-tested) has the details.
+
+## Trying it
+This example goes from starting the server to a sample that has passed. Run it in bash from this folder, with curl 7.82 or later. Postgres has to be installed, and `DATABASE_URL` unset, so that the server gets a new development database.
+
+    stet build
     export ADMIN_TOKEN=$(openssl rand -hex 16)
-    DATABASE_URL=postgres://… tmp/main &
+    DATA=$(mktemp -d) kit/bin/with-database tmp/main &
+    until curl -sf -o /dev/null 127.0.0.1:8080/healthz; do sleep 1; done
 
-To try it on a development database, start it with `kit/bin/with-database tmp/main &` instead. It listens on 127.0.0.1:8080, unless you set HOST or PORT.
-
-    api() { curl -s -H "Authorization: Bearer $1" "127.0.0.1:8080$2" "${@:3}"; }
+    api() { curl -s -w '\n' -H "Authorization: Bearer $1" "127.0.0.1:8080$2" "${@:3}"; }
     token() { api "$ADMIN_TOKEN" "/accounts/$1/token" -X POST | cut -d'"' -f4; }
+
+The admin adds a keeper and an auditor, and gives each a token.
 
     api "$ADMIN_TOKEN" /accounts --json '{"name": "kim", "role": "keeper"}'    # {"id":2}
     api "$ADMIN_TOKEN" /accounts --json '{"name": "ann", "role": "auditor"}'   # {"id":3}
     kim=$(token 2) ann=$(token 3)
 
+Kim adds a log of 1,000 entries. Ann asks for five of them to be checked each day, and for the chance of noticing if 100 have been tampered with. The first run is at once.
+
     api "$kim" /logs --json '{"name": "payments", "size": 1000}'
     api "$ann" /audits --json '{"log_id": 1, "seed": "2027-Q1", "sample_size": 5, "period_seconds": 86400, "tampered": 100}'
-    sleep 2
-    api "$ann" /audits/1/samples/1    # …"confidence":0.410167818,…"positions":[14,359,417,469,677]}
-    api "$ann" /audits/1/samples/1/confirm --json '{"seed": "2027-Q1", "log_size": 1000}'    # {"confirmed":true}
-    api "$ann" /audits/1/samples/1/checklist.csv > list.csv    # Fill it in, and send it back:
-    api "$ann" /audits/1/samples/1/findings -H 'Content-Type: text/csv' --data-binary @list.csv
+    until api "$ann" /audits/1/samples/1 | grep positions; do sleep 1; done
+    # …"confidence":0.410167818,…"outcome":"open","positions":[14,359,417,469,677]}
+
+She confirms that the seed gives that sample, and downloads its checklist.
+
+    api "$ann" /audits/1/samples/1/confirm --json '{"seed": "2027-Q1", "log_size": 1000}'
+    # {"confirmed":true}
+    api "$ann" /audits/1/samples/1/checklist.csv > tmp/blank.csv
+
+She would now check those five entries, and fill in the checklist in a spreadsheet. Here `sed` answers `yes` in every row. Once she has uploaded it, both the sample and the log have passed.
+
+    sed 's/,,,/,yes,Ann,/' tmp/blank.csv > tmp/filled.csv
+    api "$ann" /audits/1/samples/1/findings -H 'Content-Type: text/csv' --data-binary @tmp/filled.csv
+    # {"recorded":5,"checked":5,"not_intact":0,"outcome":"passed"}
+    api "$ann" /logs/1
+    # …"standing":"passed","passed_size":1000}
+
+    kill $!    # This stops the server.
 
 For a real audit, use a random seed. Anyone who guesses it knows which entries won't be checked.
+
+## Running it on your own database
+`stet build` writes the server to tmp/main. It needs Postgres 14 or later, and makes its own tables. Any number of copies can share the database.
+
+    ADMIN_TOKEN=… DATABASE_URL=postgres://… tmp/main
+
+`ADMIN_TOKEN` has to be at least 16 bytes long. The server listens on 127.0.0.1:8080, unless you set `HOST` or `PORT`.
 
 ## Routes
 | Route | Who | What it takes or gives |
@@ -48,7 +79,9 @@ For a real audit, use a random seed. Anyone who guesses it knows which entries w
 | `GET /confidence` | auditors | The confidence for `?log_size=&sample_size=&tampered=`, and optionally `catch_at_least` |
 | `GET /healthz` | anyone | Whether the server is taking requests. It doesn't look at the database |
 
-A list has up to 100 `items`, or fewer with `?limit=`, and its `next` goes in `?after=`. On a list and on `/confidence`, a query name that the route doesn't take gets 400, with that name as its `field`. To retry a write safely, send an `Idempotency-Key` header.
+A list has up to 100 `items`, or fewer with `?limit=`, and its `next` goes in `?after=`. On a list and on `/confidence`, a query name that the route doesn't take gets 400, with that name as its `field`.
+
+To retry a write safely, send an `Idempotency-Key` header. The exception is `POST /accounts/:id/token`, which ignores that header. A repeat gives another token, and ends the first one.
 
 A log has up to 2^53 − 1 entries, a sample 1 to 100,000 requested positions, and a seed 1 to 200 characters. A period is from a minute to ten years, and `catch_at_least` is from 1 to 100.
 
@@ -89,6 +122,13 @@ It's for the size that the keeper reported. So an audit's confidence can fall as
 ## Limits
 - **A keeper's size is taken on trust.** One that's too small hides the log's end from the audit, and raises its confidence. One that's too large can't be taken back.
 - **A size that doesn't change gives the same sample at every run.** So a keeper who learns which entries were checked can hold the size still and tamper with the rest, while the confidence reads the same. Two logs of one size with one seed have the same weakness.
+- **Every run samples the whole log,** and not just what was added since the last run. So a large log's new entries get few checks.
+- **A sample that's never filled in keeps its log `open`,** even once its audit is stopped.
+- **A checklist doesn't name its run,** so any run with the same positions accepts it. Take care to upload it to the run that it came from.
+- **A file with semicolons between its cells, or with Windows-1252 accents, is refused.** Save a checklist with commas, in UTF-8.
+- **Notes beside a blank `intact` are dropped,** and the upload still succeeds.
+- **A `no` that repeats a colleague's isn't recorded,** if its `checked by` and `notes` are the same too. So its sender can still clear it.
+- **Any seed is confirmed for a sample of the whole log,** since every seed gives those positions. Only the log's size has to be right.
 - **Staff are trusted.** They see every seed and hand out every token, so they can act as a keeper or an auditor, and can add a second account to clear their own `no`. No route lists or disables accounts.
 - **Storage is unbounded,** and no log, sample or finding can be deleted. The largest sample takes 1.4 MB, so one audit that draws it every minute adds 2 GB a day. Each upload can add 100,000 findings.
 
@@ -101,23 +141,24 @@ It's for the size that the keeper reported. So an audit's confidence can fall as
 test/reference.py has this in Python.
 
 ## What's proved, and what's only tested
-**Proved,** for every input that the limits allow:
+**These are proved,** for every input that the limits allow:
 - A sample never holds a position twice, all of its positions lie within the log, and its size is the smaller of the requested size and the log's.
 - The confidence is within a billionth of the hypergeometric tail, as the textbook's formula gives it.
 - The confidence lies between 0 and 1, and a larger sample never has a lower one, for the same log size, `tampered` and `catch_at_least`. It's 1 exactly when the sample can't miss. If the sample can't catch enough, it's 0.
 - The sample that a run sends to the database has the positions and the confidence that its audit's seed and numbers give, for the log size that's stored with it.
 - From a run's due time, its period and when it began, the next run is worked out as the first time on the schedule after that beginning, until the year 10000.
-- Taken by itself, an uploaded answer counts as a new finding, with two exceptions. One is a repeat of the latest finding. The other is a `yes` after a `no`, unless its notes begin with `cleared:` in any case and go on to something that isn't blank, no earlier finding there has those notes, and its account has never said `no` there. Finding out those last two is only tested. So a new `no` is never the reason for a 409, but it's still not recorded if the rest of its upload is refused.
-- The check of who may see a log's standing turns away a keeper, and lets in auditors and staff.
+- Taken by itself, an uploaded answer counts as a new finding, unless it repeats the latest finding or is a `yes` after a `no`. So a new `no` is never the reason for a 409, but it's still not recorded if the rest of its upload is refused.
+- A `yes` after a `no` counts just when three things are true. Its notes begin with `cleared:`, in any case, and go on to something that isn't blank. No earlier finding there has those notes. Its account has never said `no` there. Finding out those last two is only tested.
+- The check of who may see a log's standing, or a log that isn't their own, turns away a keeper, and lets in auditors and staff.
 
 These proofs cover the calculations and decisions, and not the code around them. It's only tested that each is given the right request, audit, log, role or earlier findings, and that its answer is acted on, stored and shown.
 
-**Checked by the compiler:**
+**The compiler checks these:**
 - A sample's positions depend on nothing but the seed, the log's size and the requested size.
 - Only a scheduled run can store a sample, and only in the way that's proved above.
 - Audits, samples, outcomes and findings can only be read by a scheduled run, or for a caller who has been let in as an auditor. That a keeper is never let in as one is checked on each request, and tested.
 
-**Checked by the database at each write,** whichever program makes it:
+**The database checks these at each write,** whichever program makes it:
 - A new sample's positions rise, so none is repeated, and they lie within its log size, which is no more than its log has reached. There are as many as its audit asks for, or as the log has if that's fewer.
 - A new sample's confidence is between 0 and 1. It's 1 exactly when the sample can't miss. If the sample can't catch enough, it's 0.
 - A stored sample is never changed or deleted, and no run has two.
@@ -130,15 +171,15 @@ These proofs cover the calculations and decisions, and not the code around them.
 
 The database can't tell whether the positions are the seed's, which is what confirming a sample does, or whether a confidence between 0 and 1 is the right one. It takes a finding's account on trust, and doesn't look at the notes when a `no` is cleared. It doesn't check again the samples that were stored before a rule was added, and the tables' owner can drop any rule.
 
-**Only tested:**
-- That a draw follows the recipe above, favors no sample, and ends. The slowest, of a whole log of 100,000, takes about 1.2 million hashes.
-- That runs happen on time, use their own log's last report, and survive crashes and races.
-- That what's stored is what's shown, downloaded and confirmed, and that pages of samples are newest first.
-- That a checklist is read as a spreadsheet saves it with commas and in UTF-8, that names and notes are stored as sent apart from a download's marks, that a download has no formula, and that uploading one unchanged records nothing. No real spreadsheet is used.
-- That uploads follow the rules above, by comparing them with a plain model, and that each is recorded whole or not at all, in races and crashes too.
-- That a sample's counts and outcome are the same whether its rows come in one upload or in many, and that an upload only reads the findings at its own positions. So it takes about as long at the end of a sample as at its start.
-- That an audit's counts and `?outcome=` agree with its samples.
-- That a log's `standing` and `passed_size`, and `?standing=`, agree with its own samples, by comparing them with a plain model. `passed_size` is read from each audit's last passed run, so it relies on a later run never having a smaller log size. The service's runs never do, but the database doesn't check that of a sample that another program adds.
-- That no reply to a keeper depends on a seed, a sample or a finding. One scene is played with two different audits, and another with two different uploads, and the keeper's replies from every route are compared. How long a reply takes isn't compared.
-- That the lists and `/confidence` refuse other query names, and that a number that's out of range is told its range.
-- Who may see and do what, and that every route refuses a replaced token, even in a request that had begun to arrive. A download that's already being sent can go on for up to 30 seconds.
+**These are only tested:**
+- A draw follows the recipe above, favors no sample, and ends. The slowest, of a whole log of 100,000, takes about 1.2 million hashes.
+- Runs happen on time, use their own log's last report, and survive crashes and races.
+- What's stored is what's shown, downloaded and confirmed, and pages of samples are newest first.
+- A checklist is read as a spreadsheet saves it with commas and in UTF-8. Names and notes are stored as sent, apart from a download's marks. A download has no formula, and uploading one unchanged records nothing. No real spreadsheet is used.
+- Uploads follow the rules above, and are compared with a plain model of them. Each is recorded whole or not at all, in races and crashes too.
+- A sample's counts and outcome are the same whether its rows come in one upload or in many. An upload only reads the findings at its own positions, so it takes about as long at the end of a sample as at its start.
+- An audit's counts and `?outcome=` agree with its samples.
+- A log's `standing` and `passed_size`, and `?standing=`, agree with its own samples, and are compared with a plain model. `passed_size` is read from each audit's last passed run, so it relies on a later run never having a smaller log size. The service's runs never do, but the database doesn't check that of a sample that another program adds.
+- No reply to a keeper depends on a seed, a sample or a finding. One scene is played with two different audits, and another with two different uploads, and the keeper's replies from every route are compared. How long a reply takes isn't compared.
+- The lists and `/confidence` refuse other query names, and a number that's out of range is told its range.
+- Each role can only see and do what the table of routes allows it. Every route that needs a token refuses a replaced token, even in a request that had begun to arrive. A download that's already being sent can go on for up to 30 seconds.

@@ -50,6 +50,9 @@ fn add_routes(edit router: http.Router<Bearer>) {
   uploads.add_routes(edit router)
   planning.add_routes(edit router)
   router.background(runs.run_due_audits)
+
+  // It's healthy even while the database is down, or an outage would take every copy out of a load
+  // balancer at once.
   router.health("/healthz", () => true)
 }
 
